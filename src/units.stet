@@ -11,3 +11,6 @@ pub type PerGram = Decimal(3)
 pub type SeedsPerGram = PerGram where it > 0
 
 pub type SeedCount = Int where it > 0
+
+pub type Money = Decimal(2)
+pub type Price = Money where it >= 0

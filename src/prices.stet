@@ -1,0 +1,53 @@
+// What a weight of bulk seed costs, with quantity breaks.
+import ./units { Money, Price, Weight }
+
+// At `from_grams` and above, the whole weight is sold at this rate.
+pub data QuantityBreak { from_grams: Weight, per_kg: Price }
+
+// The breaks may be in any order. One that raises the rate is refused, since it would never be
+// charged and so hides a mistake in the list.
+pub data PriceList { per_kg: Price, breaks: List<QuantityBreak> = [] }
+  where never_rises(per_kg, breaks), "a quantity break can't raise the price"
+
+fn never_rises(base_rate: Price, breaks: [QuantityBreak]) -> Bool {
+  breaks.all(tier => {
+    tier.per_kg <= base_rate
+      and breaks.all(other => other.from_grams > tier.from_grams or tier.per_kg <= other.per_kg)
+  })
+}
+
+// Returns the price per kilogram for this weight.
+pub fn PriceList.rate_for(self, weight: Weight) -> Price {
+  // The customer gets every break that the weight reaches, and none that it doesn't.
+  claim result <= @per_kg
+  claim every tier in @breaks {
+    if tier.from_grams <= weight { result <= tier.per_kg }
+  }
+
+  claim result == @per_kg
+    or any tier in @breaks { tier.from_grams <= weight and result == tier.per_kg }
+
+  var rate = @per_kg
+  for tier in @breaks {
+    if tier.from_grams <= weight { rate = min(rate, tier.per_kg) }
+  }
+
+  rate
+}
+
+const milligrams_per_kg = 1_000_000
+
+// Weight × rate, to the nearest cent, with a half rounded up.
+pub spec fn cents_for(prices: PriceList, weight: Weight) -> Int {
+  (weight.units * prices.rate_for(weight).units + 500_000) / 1_000_000
+}
+
+// Returns none if the cost is too large for Money.
+pub fn PriceList.cost_of(self, weight: Weight) -> Price? {
+  claim match result {
+    some(cost) => cost.units == cents_for(self, weight)
+    none => cents_for(self, weight) > Int.max_value()
+  }
+
+  try @rate_for(weight).mul_div(weight.units, milligrams_per_kg, :half_up)
+}
