@@ -1,0 +1,47 @@
+const example: Str = embed "../example/catalog.json"
+
+// Returns why the example is refused after an edit.
+fn refusal(before: Str, after: Str) -> Text {
+  _ = json.decode_strict<Catalog>(example.replace(before, after)) catch e { return "{e}" }
+  "accepted"
+}
+
+fn date(text: Str) -> Date { Date.read(text) else panic("that's a date") }
+
+test "a test is current from its date through its last valid day" {
+  analysis = Analysis {
+    purity: 90,
+    germination: 90,
+    tested_on: date("2026-09-14"),
+    valid_through: date("2027-06-30"),
+  }
+
+  expect analysis.is_current(date(each("2026-09-14", "2027-01-01", "2027-06-30")))
+  expect not analysis.is_current(date(each("2026-09-13", "2027-07-01", "9999-01-01")))
+}
+
+test "the example catalog is read exactly" {
+  catalog = json.decode_strict<Catalog>(example)
+  expect catalog.blending_fee == 7.50
+  expect catalog.species["Butterfly milkweed"].lots[0].analysis.purity == 96.25
+}
+
+test "a number is refused if it's out of range, or would have to be rounded" {
+  expect refusal("96.25", "100.01").ends_with("must be 0 to 100")
+  expect refusal("96.25", "96.255").ends_with("must have at most 2 digits after the point")
+  expect refusal("7.50", "-1").ends_with("must be at least 0")
+  expect refusal(each("530", "0.5"), "0").ends_with("must be more than 0")
+}
+
+test "a name has to be printable, and listed once" {
+  expect refusal(each("LB-25", "Little bluestem"), each(" ", `a\nb`))
+    .ends_with("can't be blank or hold control characters")
+  expect refusal("LB-25", "LB-26").ends_with("a lot is listed twice")
+  expect refusal("Little bluestem", "Butterfly milkweed").ends_with("appears twice")
+}
+
+test "a lot that contradicts itself, or has a misspelled field, is refused" {
+  expect refusal("2027-06-30", "2026-06-30").ends_with("valid_through is before tested_on")
+  expect refusal("59.00", "69.00").ends_with("a quantity break can't raise the price")
+  expect refusal("breaks", "brakes").ends_with("isn't allowed here")
+}
