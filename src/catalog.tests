@@ -1,3 +1,5 @@
+import ./samples { date }
+
 const example: Str = embed "../example/catalog.json"
 
 // Returns why the example is refused after an edit.
@@ -5,8 +7,6 @@ fn refusal(before: Str, after: Str) -> Text {
   _ = json.decode_strict<Catalog>(example.replace(before, after)) catch e { return "{e}" }
   "accepted"
 }
-
-fn date(text: Str) -> Date { Date.read(text) else panic("that's a date") }
 
 test "a test is current from its date through its last valid day" {
   analysis = Analysis {

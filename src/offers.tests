@@ -1,0 +1,47 @@
+import ./prices { PriceList, QuantityBreak }
+import ./samples { lot_of, species_of }
+
+fn chosen(lots: [Lot], seeds: SeedCount = 10_000) -> Text? {
+  offer = try cheapest(species_of(lots), seeds, samples.today)
+  offer.lot.id
+}
+
+test "a dearer lot wins if enough more of it is alive" {
+  expect chosen([lot_of("weak", 60, germination: 50), lot_of("strong", 100)]) == "strong"
+  expect chosen([lot_of("strong", 100), lot_of("weak", 40, germination: 50)]) == "weak"
+}
+
+test "rounding up can change which lot is cheapest" {
+  lots = [lot_of("strong", 100), lot_of("weak", 60, germination: 50)]
+  expect chosen(lots, seeds: 50) == "weak"  // Either takes one gram.
+  expect chosen(lots, seeds: 51) == "strong"
+}
+
+test "a quantity break can change which lot is cheapest" {
+  price = PriceList { per_kg: 120, breaks: [QuantityBreak { from_grams: 100, per_kg: 90 }] }
+  lots = [lot_of("flat", 100), Lot { ..lot_of("tiered", 120), price }]
+  expect chosen(lots, seeds: 9900) == "flat"
+  expect chosen(lots, seeds: 9901) == "tiered"  // It's the rounded weight that reaches the break.
+}
+
+test "a lot isn't chosen unless its test is current, even if it's free" {
+  fresh = lot_of("fresh", 100)
+  expect chosen([lot_of("free", 0, valid_through: "2027-01-07"), fresh]) == "free"
+  expect chosen([lot_of("free", 0, valid_through: "2027-01-06"), fresh]) == "fresh"
+  expect chosen([lot_of("free", 0, tested_on: "2027-01-08"), fresh]) == "fresh"
+}
+
+test "a dead lot, or one whose cost is too large to hold, doesn't stop the sale" {
+  useless = each(lot_of("dead", 0, germination: 0), lot_of("dear", 90_000_000_000_000_000))
+  expect chosen([useless, lot_of("good", 100)], seeds: 1_000_000) == "good"
+}
+
+test "a tie goes to the test that expires first, and then to the first listed" {
+  expect chosen([lot_of("a", 10), lot_of("b", 10, valid_through: "2027-02-01")]) == "b"
+  expect chosen([lot_of("b", 10), lot_of("a", 10)]) == "b"
+}
+
+test "there's no offer without a usable lot" {
+  expect chosen([]) is none
+  expect chosen([lot_of("old", 10, valid_through: "2027-01-06")]) is none
+}

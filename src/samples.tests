@@ -1,0 +1,32 @@
+// Values that the tests of several modules share.
+import time { Date }
+import ./catalog { Analysis, Lot, Species }
+import ./prices { PriceList }
+import ./units { Portion, Price }
+
+pub fn date(text: Str) -> Date { Date.read(text) else panic("that's a date") }
+
+pub const today = Date { year: 2027, month: 1, day: 7 }
+
+// A lot of pure seed, whose test is current unless the dates say otherwise.
+pub fn lot_of(
+  id: Str,
+  per_kg: Price,
+  germination: Portion = 100,
+  tested_on: Str = "2026-10-01",
+  valid_through: Str = "2027-06-30",
+) -> Lot {
+  analysis = Analysis {
+    purity: 100,
+    germination,
+    tested_on: date(tested_on),
+    valid_through: date(valid_through),
+  }
+
+  Lot { id, analysis, price: PriceList { per_kg } }
+}
+
+// A species with 100 seeds to the gram, which is weighed in whole grams.
+pub fn species_of(lots: [Lot]) -> Species {
+  Species { seeds_per_gram: 100, increment_grams: 1, lots }
+}
