@@ -14,3 +14,6 @@ pub type SeedCount = Int where it > 0
 
 pub type Money = Decimal(2)
 pub type Price = Money where it >= 0
+
+pub type SquareMeters = Decimal(2)
+pub type Area = SquareMeters where it > 0
