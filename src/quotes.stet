@@ -1,0 +1,80 @@
+// The library's entry point: `quote` prices a request from a catalog.
+import time { Date }
+import ./catalog { Catalog, Name }
+import ./offers { Offer, costs_at_least, is_sound }
+import ./request { Request, Share, is_asked_for }
+import ./units { Money, SeedCount }
+
+// One species of the mix: the live seeds that were asked for, and how they're supplied.
+pub data Line { species: Name, live_seeds: SeedCount, offer: Offer }
+
+pub type Quote {
+  pub readonly lines: List<Line>,
+  pub readonly blending_fee: Money,
+  pub readonly price: Money,
+}
+  claim @price.units == @lines.sum(line => line.offer.cost.units) + @blending_fee.units
+
+pub type Refusal = unknown_species(Name) | no_usable_lot(Name) | too_large
+
+// Whether the line supplies this share of the request, from its species' cheapest current lot.
+pub spec fn is_best(
+  line: Line,
+  share: Share,
+  catalog: Catalog,
+  request: Request,
+  today: Date,
+) -> Bool {
+  species = catalog.species.get(line.species) else return false
+  is_asked_for(request, share, line.live_seeds)
+    and is_sound(line.offer, species, line.live_seeds, today)
+    and costs_at_least(line.offer.cost.units, species, line.live_seeds, today)
+}
+
+// Whether no lot can fill this species' share of the request, at any cost that Money can hold.
+pub spec fn is_unfillable(name: Name, catalog: Catalog, request: Request, today: Date) -> Bool {
+  species = catalog.species.get(name) else return false
+  share = request.mix.get(name) else return false
+  seeds = request.seeds_for(share) else return false
+  costs_at_least(Int.max_value() + 1, species, seeds, today)
+}
+
+fn line_for(name: Name, share: Share, catalog: Catalog, request: Request, today: Date) -> Line {
+  claim if succeeds {
+    result.species == name and is_best(result, share, catalog, request, today)
+  }
+
+  species = catalog.species.get(name) else fail Refusal.unknown_species(name)
+  live_seeds = request.seeds_for(share) else fail Refusal.too_large
+  offer = offers.cheapest(species, live_seeds, today) else fail Refusal.no_usable_lot(name)
+  Line { species: name, live_seeds, offer }
+}
+
+// Prices the mix for a sale on `today`. If any species can't be supplied, it fails with a Refusal
+// and doesn't price the rest, since that would be a different meadow.
+pub fn quote(catalog: Catalog, request: Request, today: Date) -> Quote {
+  claim if succeeds { result.lines.map(line => line.species) == request.mix.keys() }
+  claim if succeeds {
+    every line in result.lines {
+      request.mix.get(line.species) is some(share) and is_best(line, share, catalog, request, today)
+    }
+  }
+
+  claim if succeeds { result.blending_fee == catalog.blending_fee }
+
+  // Nobody is sent expired seed, and the seed never takes anything off the bill.
+  claim if succeeds {
+    every line in result.lines { today <= line.offer.lot.analysis.valid_through }
+  }
+
+  claim if succeeds { result.price >= catalog.blending_fee }
+
+  // A species is refused only for a true reason.
+  claim if fails :unknown_species(name) { request.mix.has(name) and not catalog.species.has(name) }
+  claim if fails :no_usable_lot(name) { is_unfillable(name, catalog, request, today) }
+
+  lines = request.mix.keys().map(name => line_for(name, request.mix[name], catalog, request, today))
+  cents = lines.sum(line => i128(line.offer.cost.units)) + catalog.blending_fee.units
+  price = Money.units(Int.of(cents) else fail Refusal.too_large)
+  Quote { lines, blending_fee: catalog.blending_fee, price }
+}

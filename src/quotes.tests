@@ -1,0 +1,38 @@
+import json
+import ./samples { date, lot_of, species_of }
+
+const catalog_json: Str = embed "../example/catalog.json"
+const request_json: Str = embed "../example/request.json"
+
+fn example_catalog() -> Catalog { json.decode_strict<Catalog>(catalog_json) }
+fn example_request() -> Request { json.decode_strict<Request>(request_json) }
+
+// These were worked out by hand:
+//   120,000 / (530 × 0.85 × 0.80)    = 332.96 g, so 335 g at 59.00 = 19.765
+//   70,000 / (3250 × 0.985 × 0.88)   = 24.85 g, so 24.9 g at 90.00 = 2.241
+//   10,000 / (150 × 0.9625 × 0.74)   = 93.60 g, so 94 g at 820.00 = 77.08
+test "the example meadow" {
+  priced = quote(example_catalog(), example_request(), samples.today)
+  expect priced.lines.map(line => "{line.offer.lot.id} {line.offer.weight} {line.offer.cost}")
+    == ["LB-26 335.000 19.77", "BS-26 24.900 2.24", "BM-26 94.000 77.08"]
+  expect priced.price == 106.59
+}
+
+test "a species that the catalog doesn't have is named" {
+  request = Request { ..example_request(), mix: Map.of_pairs([("Kudzu", 100)]) }
+  expect quote(example_catalog(), request, samples.today) fails :unknown_species("Kudzu")
+}
+
+test "the whole mix is refused once one species' last test has expired" {
+  expect quote(example_catalog(), example_request(), date("2027-07-31")).price == 106.59
+  expect quote(example_catalog(), example_request(), date("2027-08-01")) fails :no_usable_lot(
+    "Black-eyed Susan"
+  )
+}
+
+test "a count or a price that's too large to hold is refused" {
+  dense = Request { ..example_request(), seeds_per_square_meter: Int.max_value() }
+  expect quote(example_catalog(), dense, samples.today) fails :too_large
+  costly = Catalog { ..example_catalog(), blending_fee: Money.units(Int.max_value()) }
+  expect quote(costly, example_request(), samples.today) fails :too_large
+}
