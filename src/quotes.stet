@@ -1,6 +1,7 @@
 // The library's entry point: `quote` prices a request from a catalog.
 import time { Date }
 import ./catalog { Catalog, Name }
+import ./label { Ingredient, Label }
 import ./offers { Offer, costs_at_least, is_sound }
 import ./request { Request, Share, is_asked_for }
 import ./units { Money, SeedCount }
@@ -12,8 +13,29 @@ pub type Quote {
   pub readonly lines: List<Line>,
   pub readonly blending_fee: Money,
   pub readonly price: Money,
+  pub readonly label: Label,
 }
   claim @price.units == @lines.sum(line => line.offer.cost.units) + @blending_fee.units
+
+  // The label lists just what's charged for.
+  claim @label.ingredients.size == @lines.size
+  claim every index, line in @lines { describes(@label.ingredients[index], line) }
+
+spec fn describes(item: Ingredient, line: Line) -> Bool {
+  item.species == line.species
+    and item.lot == line.offer.lot.id
+    and item.analysis == line.offer.lot.analysis
+    and item.weight == line.offer.weight
+}
+
+fn Line.ingredient(self) -> Ingredient {
+  Ingredient {
+    species: @species,
+    lot: @offer.lot.id,
+    analysis: @offer.lot.analysis,
+    weight: @offer.weight,
+  }
+}
 
 pub type Refusal = unknown_species(Name) | no_usable_lot(Name) | too_large
 
@@ -76,5 +98,7 @@ pub fn quote(catalog: Catalog, request: Request, today: Date) -> Quote {
   lines = request.mix.keys().map(name => line_for(name, request.mix[name], catalog, request, today))
   cents = lines.sum(line => i128(line.offer.cost.units)) + catalog.blending_fee.units
   price = Money.units(Int.of(cents) else fail Refusal.too_large)
-  Quote { lines, blending_fee: catalog.blending_fee, price }
+  label = Label.of(request.square_meters, lines.map(line => line.ingredient()))
+    else fail Refusal.too_large
+  Quote { lines, blending_fee: catalog.blending_fee, price, label }
 }

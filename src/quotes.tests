@@ -16,6 +16,8 @@ test "the example meadow" {
   expect priced.lines.map(line => "{line.offer.lot.id} {line.offer.weight} {line.offer.cost}")
     == ["LB-26 335.000 19.77", "BS-26 24.900 2.24", "BM-26 94.000 77.08"]
   expect priced.price == 106.59
+  expect priced.label.net_weight == 453.9
+  expect priced.label.sell_by() == date("2027-07-31")
 }
 
 test "a species that the catalog doesn't have is named" {
