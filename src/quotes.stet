@@ -1,5 +1,6 @@
 // The library's entry point: `quote` prices a request from a catalog.
 import time { Date }
+import unicode
 import ./catalog { Catalog, Name }
 import ./label { Ingredient, Label }
 import ./offers { Offer, costs_at_least, is_sound }
@@ -38,6 +39,16 @@ fn Line.ingredient(self) -> Ingredient {
 }
 
 pub type Refusal = unknown_species(Name) | no_usable_lot(Name) | too_large
+
+pub Refusal is Shown {
+  fn text(self) -> LogLine {
+    match self {
+      :unknown_species(name) => "{name} isn't in the catalog"
+      :no_usable_lot(name) => "no lot of {name} has a current test and can supply the live seed"
+      :too_large => "the mix is too large to count, weigh or price"
+    }
+  }
+}
 
 // Whether the line supplies this share of the request, from its species' cheapest current lot.
 pub spec fn is_best(
@@ -101,4 +112,23 @@ pub fn quote(catalog: Catalog, request: Request, today: Date) -> Quote {
   label = Label.of(request.square_meters, lines.map(line => line.ingredient()))
     else fail Refusal.too_large
   Quote { lines, blending_fee: catalog.blending_fee, price, label }
+}
+
+// Itemizes the price.
+pub fn Quote.bill(self) -> Text {
+  var rows: List<List<Text>> = [["Species", "Live seeds", "Weight", "Per kg", "Cost"]]
+  for line in @lines {
+    offer = line.offer
+    rows.push([
+      line.species,
+      "{line.live_seeds}",
+      "{offer.weight} g",
+      "{offer.per_kg}",
+      "{offer.cost}",
+    ])
+  }
+
+  rows.push(["Blending fee", "", "", "", "{@blending_fee}"])
+  rows.push(["Price", "", "", "", "{@price}"])
+  unicode.format_table(rows, [:left, :right, :right, :right, :right])
 }
