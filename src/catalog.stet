@@ -28,3 +28,8 @@ pub data Analysis { purity: Portion, germination: Portion, tested_on: Date, vali
   where tested_on <= valid_through, "valid_through is before tested_on"
 
 pub fn Analysis.is_current(self, today: Date) -> Bool { @tested_on <= today <= @valid_through }
+
+// Whether the lot has a current test, which found some live seed.
+pub fn Lot.is_usable(self, today: Date) -> Bool {
+  @analysis.is_current(today) and @analysis.purity > 0 and @analysis.germination > 0
+}

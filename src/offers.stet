@@ -39,7 +39,7 @@ pub spec fn costs_at_least(cents: Int, species: Species, seeds: Int, today: Date
 }
 
 fn offer_from(species: Species, lot: Lot, seeds: SeedCount, today: Date) -> Offer? {
-  if not lot.analysis.is_current(today) { return none }
+  if not lot.is_usable(today) { return none }
   bulk = Bulk {
     seeds_per_gram: species.seeds_per_gram,
     purity: lot.analysis.purity,

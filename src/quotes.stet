@@ -1,7 +1,7 @@
 // The library's entry point: `quote` prices a request from a catalog.
 import time { Date }
 import unicode
-import ./catalog { Catalog, Name }
+import ./catalog { Catalog, Name, Species }
 import ./label { Ingredient, Label }
 import ./offers { Offer, costs_at_least, is_sound }
 import ./request { Request, Share, is_asked_for }
@@ -64,12 +64,14 @@ pub spec fn is_best(
     and costs_at_least(line.offer.cost.units, species, line.live_seeds, today)
 }
 
-// Whether no lot can fill this species' share of the request, at any cost that Money can hold.
-pub spec fn is_unfillable(name: Name, catalog: Catalog, request: Request, today: Date) -> Bool {
-  species = catalog.species.get(name) else return false
-  share = request.mix.get(name) else return false
-  seeds = request.seeds_for(share) else return false
-  costs_at_least(Int.max_value() + 1, species, seeds, today)
+// Whether each of the species' lots is expired, not yet tested, or without any live seed.
+pub spec fn is_unavailable(species: Species, today: Date) -> Bool {
+  every lot in species.lots {
+    today > lot.analysis.valid_through
+      or today < lot.analysis.tested_on
+      or lot.analysis.purity == 0
+      or lot.analysis.germination == 0
+  }
 }
 
 fn line_for(name: Name, share: Share, catalog: Catalog, request: Request, today: Date) -> Line {
@@ -78,8 +80,9 @@ fn line_for(name: Name, share: Share, catalog: Catalog, request: Request, today:
   }
 
   species = catalog.species.get(name) else fail Refusal.unknown_species(name)
+  if not species.lots.any(lot => lot.is_usable(today)) { fail Refusal.no_usable_lot(name) }
   live_seeds = request.seeds_for(share) else fail Refusal.too_large
-  offer = offers.cheapest(species, live_seeds, today) else fail Refusal.no_usable_lot(name)
+  offer = offers.cheapest(species, live_seeds, today) else fail Refusal.too_large
   Line { species: name, live_seeds, offer }
 }
 
@@ -104,7 +107,9 @@ pub fn quote(catalog: Catalog, request: Request, today: Date) -> Quote {
 
   // A species is refused only for a true reason.
   claim if fails :unknown_species(name) { request.mix.has(name) and not catalog.species.has(name) }
-  claim if fails :no_usable_lot(name) { is_unfillable(name, catalog, request, today) }
+  claim if fails :no_usable_lot(name) {
+    catalog.species.get(name) is some(species) and is_unavailable(species, today)
+  }
 
   lines = request.mix.keys().map(name => line_for(name, request.mix[name], catalog, request, today))
   cents = lines.sum(line => i128(line.offer.cost.units)) + catalog.blending_fee.units

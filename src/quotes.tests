@@ -1,4 +1,5 @@
 import json
+import ./catalog { Lot }
 import ./samples { date, lot_of, species_of }
 
 const catalog_json: Str = embed "../example/catalog.json"
@@ -37,4 +38,18 @@ test "a count or a price that's too large to hold is refused" {
   expect quote(example_catalog(), dense, samples.today) fails :too_large
   costly = Catalog { ..example_catalog(), blending_fee: Money.units(Int.max_value()) }
   expect quote(costly, example_request(), samples.today) fails :too_large
+}
+
+// Quotes 2 kg of live seed of one species.
+fn quote_from(lots: [Lot]) -> Quote {
+  catalog = Catalog { blending_fee: 5, species: Map.of_pairs([("Rye", species_of(lots))]) }
+  quote(catalog, Request { ..example_request(), mix: Map.of_pairs([("Rye", 100)]) }, samples.today)
+}
+
+test "a bag of one species pays the fee too" { expect quote_from([lot_of("a", 10)]).price == 25 }
+
+test "a cost that's too large isn't mistaken for a lack of seed" {
+  expect quote_from([lot_of("dear", 90_000_000_000_000_000)]) fails :too_large
+  expect quote_from([lot_of("dead", 10, germination: 0)]) fails :no_usable_lot("Rye")
+  expect quote_from([]) fails :no_usable_lot("Rye")
 }
