@@ -1,0 +1,28 @@
+#!/bin/sh
+# Prices the largest mix there can be, 10,000 species at 0.01% each, with 20 lots of each.
+set -eu
+
+awk 'BEGIN {
+  printf "{\"blending_fee\": 5, \"species\": {"
+  for (s = 1; s <= 10000; s++) {
+    printf "%s\"S%d\": {\"seeds_per_gram\": 100, \"increment_grams\": 1, \"lots\": [", (s > 1 ? "," : ""), s
+    for (l = 1; l <= 20; l++) {
+      printf "%s{\"id\": \"L%d\", \"price\": {\"per_kg\": %d},", (l > 1 ? "," : ""), l, 10 + (s + l) % 20
+      printf "\"analysis\": {\"purity\": 80, \"germination\": 50,"
+      print "\"tested_on\": \"2027-01-01\", \"valid_through\": \"2027-06-30\"}}"
+    }
+    printf "]}"
+  }
+  print "}}"
+}' > catalog
+
+awk 'BEGIN {
+  printf "{\"square_meters\": 1000000, \"seeds_per_square_meter\": 400, \"mix\": {"
+  for (s = 1; s <= 10000; s++) printf "%s\"S%d\": 0.01", (s > 1 ? "," : ""), s
+  print "}}"
+}' > request
+
+# Each species takes 40,000 live seeds, which is 1 kg, and its cheapest lot costs 10.00.
+"$PROGRAM" catalog request --date 2027-01-07 > out
+grep -Eq '^Price +100005\.00$' out
+grep -Eq '^Net weight +10000000\.000 g$' out
