@@ -17,3 +17,11 @@ SPEC.md is silent on these. Each has the answer that the program gives today.
 6. I pay for the seed in the bag, with every quantity break that it reaches, and one blending fee. Nothing else.
 
 ## Other rules
+- A species' live seeds are rounded up to a whole seed before they're turned into a weight.
+- Of two lots that cost the same, the one whose test expires first is chosen, and then the one listed first.
+- A lot whose test is dated after the day of the sale isn't chosen, nor is one with no live seed.
+- The blending fee is charged on every bag, even one of a single species.
+- Species are matched by their exact names, and are printed in the request's order.
+- A catalog is refused if it lists a lot twice in one species, if a quantity break raises the price or contradicts another, if a test expires before its date, or if a name is blank or has control characters.
+- The label's percentages are rounded so that they add up to 100.00, so two equal weights can differ by 0.01%, and a trace can show as 0.00%.
+- There's no upper limit on an order, except that its seeds, milligrams and cents have to fit in 64 bits. One that doesn't is refused as too large.
