@@ -64,6 +64,13 @@ pub spec fn is_best(
     and costs_at_least(line.offer.cost.units, species, line.live_seeds, today)
 }
 
+// Whether there's a line for each requested species, in the request's order, and each is the best.
+pub spec fn is_best_mix(lines: [Line], catalog: Catalog, request: Request, today: Date) -> Bool {
+  lines.map(line => line.species) == request.mix.keys() and every line in lines {
+    request.mix.get(line.species) is some(share) and is_best(line, share, catalog, request, today)
+  }
+}
+
 // Whether each of the species' lots is expired, not yet tested, or without any live seed.
 pub spec fn is_unavailable(species: Species, today: Date) -> Bool {
   every lot in species.lots {
@@ -74,9 +81,54 @@ pub spec fn is_unavailable(species: Species, today: Date) -> Bool {
   }
 }
 
+// Whether this share's seeds don't fit in 64 bits, or no lot can supply them at a weight and a cost
+// that do.
+pub spec fn is_share_too_large(
+  species: Species,
+  share: Share,
+  request: Request,
+  today: Date,
+) -> Bool {
+  every seeds: SeedCount {
+    if is_asked_for(request, share, seeds) {
+      costs_at_least(Int.max_value() + 1, species, seeds, today)
+    }
+  }
+}
+
+// Whether the price or the net weight of these lines doesn't fit in 64 bits.
+pub spec fn is_bag_too_large(lines: [Line], catalog: Catalog) -> Bool {
+  lines.sum(line => line.offer.cost.units) + catalog.blending_fee.units > Int.max_value()
+    or lines.sum(line => line.offer.weight.units) > Int.max_value()
+}
+
+// Whether a species that has a usable lot is too large by itself, or all of them are together.
+pub spec fn is_too_large(catalog: Catalog, request: Request, today: Date) -> Bool {
+  one_is = any name, share in request.mix {
+    catalog.species.get(name) is some(species)
+      and not is_unavailable(species, today)
+      and is_share_too_large(species, share, request, today)
+  }
+
+  one_is or any lines: List<Line> {
+    is_best_mix(lines, catalog, request, today) and is_bag_too_large(lines, catalog)
+  }
+}
+
 fn line_for(name: Name, share: Share, catalog: Catalog, request: Request, today: Date) -> Line {
   claim if succeeds {
     result.species == name and is_best(result, share, catalog, request, today)
+  }
+
+  claim if fails :unknown_species(named) { named == name and not catalog.species.has(name) }
+  claim if fails :no_usable_lot(named) {
+    named == name and catalog.species.get(name) is some(species) and is_unavailable(species, today)
+  }
+
+  claim if fails :too_large {
+    catalog.species.get(name) is some(species)
+      and not is_unavailable(species, today)
+      and is_share_too_large(species, share, request, today)
   }
 
   species = catalog.species.get(name) else fail Refusal.unknown_species(name)
@@ -88,14 +140,8 @@ fn line_for(name: Name, share: Share, catalog: Catalog, request: Request, today:
 
 // Prices the mix for a sale on `today`. If any species can't be supplied, it fails with a Refusal
 // and doesn't price the rest, since that would be a different meadow.
-pub fn quote(catalog: Catalog, request: Request, today: Date) -> Quote {
-  claim if succeeds { result.lines.map(line => line.species) == request.mix.keys() }
-  claim if succeeds {
-    every line in result.lines {
-      request.mix.get(line.species) is some(share) and is_best(line, share, catalog, request, today)
-    }
-  }
-
+pub fn quote(catalog: Catalog, request: Request, today: Date) -> Quote fails Refusal {
+  claim if succeeds { is_best_mix(result.lines, catalog, request, today) }
   claim if succeeds { result.blending_fee == catalog.blending_fee }
 
   // Nobody is sent expired seed, and the seed never takes anything off the bill.
@@ -105,11 +151,15 @@ pub fn quote(catalog: Catalog, request: Request, today: Date) -> Quote {
 
   claim if succeeds { result.price >= catalog.blending_fee }
 
-  // A species is refused only for a true reason.
+  // A mix is refused only for a true reason, so one that can be supplied gets a price.
   claim if fails :unknown_species(name) { request.mix.has(name) and not catalog.species.has(name) }
   claim if fails :no_usable_lot(name) {
-    catalog.species.get(name) is some(species) and is_unavailable(species, today)
+    request.mix.has(name)
+      and catalog.species.get(name) is some(species)
+      and is_unavailable(species, today)
   }
+
+  claim if fails :too_large { is_too_large(catalog, request, today) }
 
   lines = request.mix.keys().map(name => line_for(name, request.mix[name], catalog, request, today))
   cents = lines.sum(line => i128(line.offer.cost.units)) + catalog.blending_fee.units

@@ -1,6 +1,7 @@
 import json
 import ./catalog { Lot }
 import ./samples { date, lot_of, species_of }
+import ./units { Grams, Percent, Weight }
 
 const catalog_json: Str = embed "../example/catalog.json"
 const request_json: Str = embed "../example/request.json"
@@ -52,4 +53,45 @@ test "a cost that's too large isn't mistaken for a lack of seed" {
   expect quote_from([lot_of("dear", 90_000_000_000_000_000)]) fails :too_large
   expect quote_from([lot_of("dead", 10, germination: 0)]) fails :no_usable_lot("Rye")
   expect quote_from([]) fails :no_usable_lot("Rye")
+}
+
+test "the price can reach the most that 64 bits hold, and no more" {
+  most = Money.units(Int.max_value())
+  at_limit = Catalog { ..example_catalog(), blending_fee: most - 99.09 }
+  expect quote(at_limit, example_request(), samples.today).price == most
+  over = Catalog { ..at_limit, blending_fee: most - 99.08 }
+  expect quote(over, example_request(), samples.today) fails :too_large
+}
+
+// Quotes free seed of two species, each of which takes one step of its scale.
+fn quote_steps(oak: Weight, rush: Weight) -> Quote {
+  free = species_of([lot_of("a", 0)])
+  species = Map<Name, Species>.of_pairs([
+    ("Oak", Species { ..free, increment_grams: oak }),
+    ("Rush", Species { ..free, increment_grams: rush }),
+  ])
+  mix = Map<Name, Share>.of_pairs([("Oak", 50), ("Rush", 50)])
+  request = Request { square_meters: 1, seeds_per_square_meter: 2, mix }
+  quote(Catalog { blending_fee: 5, species }, request, samples.today)
+}
+
+test "the net weight can reach the most that 64 bits hold, and no more" {
+  most = Grams.units(Int.max_value())
+  expect quote_steps(most - 1, 1).label.net_weight == most
+  expect quote_steps(most - 1, 1.001) fails :too_large
+}
+
+test "a mix of any size up to 200 species gets a price" {
+  size = each(1..=200)
+  names = List.filled_by(size, index => Name("Plant {index}"))
+  rye = species_of([lot_of("a", 10)])
+  catalog = Catalog { blending_fee: 5, species: Map.of(names, name => (name, rye)) }
+
+  // The first species has what the others leave. Each 0.5% is 10 g, which costs 0.10.
+  var mix = Map<Name, Share>.of(names, name => (name, 0.5))
+  mix[names[0]] = Percent.units(10_000 - (size - 1) * 50)
+  priced = quote(catalog, Request { ..example_request(), mix }, samples.today)
+  expect priced.lines.size == size
+  expect priced.price == 25
+  expect priced.label.net_weight == 2000
 }
