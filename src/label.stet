@@ -31,6 +31,8 @@ pub fn Label.sell_by(self) -> Date {
 
 // Weights are printed with all their decimal places, so the printed ones add up too.
 pub fn Label.text(self) -> Text {
+  claim never panics
+
   percents = Percent(100).split_by_weights(@ingredients.map(item => item.weight.units))
     else panic("a label has ingredients, and each has a weight")
 

@@ -141,6 +141,7 @@ fn line_for(name: Name, share: Share, catalog: Catalog, request: Request, today:
 // Prices the mix for a sale on `today`. If any species can't be supplied, it fails with a Refusal
 // and doesn't price the rest, since that would be a different meadow.
 pub fn quote(catalog: Catalog, request: Request, today: Date) -> Quote fails Refusal {
+  claim never panics
   claim if succeeds { is_best_mix(result.lines, catalog, request, today) }
   claim if succeeds { result.blending_fee == catalog.blending_fee }
 
@@ -162,6 +163,7 @@ pub fn quote(catalog: Catalog, request: Request, today: Date) -> Quote fails Ref
   claim if fails :too_large { is_too_large(catalog, request, today) }
 
   lines = request.mix.keys().map(name => line_for(name, request.mix[name], catalog, request, today))
+  proof sum_bounds(lines, line => line.offer.cost.units, 0, Int.max_value())
   cents = lines.sum(line => i128(line.offer.cost.units)) + catalog.blending_fee.units
   price = Money.units(Int.of(cents) else fail Refusal.too_large)
   label = Label.of(request.square_meters, lines.map(line => line.ingredient()))
@@ -171,6 +173,8 @@ pub fn quote(catalog: Catalog, request: Request, today: Date) -> Quote fails Ref
 
 // Itemizes the price.
 pub fn Quote.bill(self) -> Text {
+  claim never panics
+
   var rows: List<List<Text>> = [["Species", "Live seeds", "Weight", "Per kg", "Cost"]]
   for line in @lines {
     offer = line.offer

@@ -95,3 +95,18 @@ test "a mix of any size up to 200 species gets a price" {
   expect priced.price == 25
   expect priced.label.net_weight == 2000
 }
+
+// This is at every limit of ordinary.stet at once.
+test "a square kilometer of the heaviest and dearest ordinary seed gets a price" {
+  oak = Species { seeds_per_gram: 0.1, increment_grams: 100_000, lots: [lot_of("a", 50_000)] }
+  catalog = Catalog { blending_fee: 1_000_000, species: Map.of_pairs([("Oak", oak)]) }
+  request = Request {
+    square_meters: 1_000_000,
+    seeds_per_square_meter: 10_000,
+    mix: Map.of_pairs([("Oak", 100)]),
+  }
+
+  priced = quote(catalog, request, samples.today)
+  expect priced.label.net_weight == 100_000_000_000
+  expect priced.price == 5_000_001_000_000
+}

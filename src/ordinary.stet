@@ -1,0 +1,136 @@
+// Proves that an order of any size that a seed company meets gets a price. The limits here are only
+// for that proof, and `quote` doesn't test them.
+import time { Date }
+import ./catalog { Catalog, Lot, Species }
+import ./offers { costs_at_least, fills }
+import ./prices { cents_for }
+import ./quotes {
+  Line, is_bag_too_large, is_best_mix, is_share_too_large, is_too_large, is_unavailable, quote,
+}
+import ./request { Request, Share, is_asked_for }
+import ./units { Grams, SeedCount, Weight }
+
+pub proof fn ordinary_order_is_priced(catalog: Catalog, request: Request, today: Date) {
+  require is_ordinary_order(catalog, request, today)
+  claim quote(catalog, request, today) returns _
+
+  prove every name, share in request.mix {
+    catalog.species.get(name) is some(species)
+      and not is_unavailable(species, today)
+      and not is_share_too_large(species, share, request, today)
+  } by {
+    if catalog.species.get(name) is some(species) { share_fits(species, share, request, today) }
+  }
+
+  prove every lines: List<Line> {
+    if is_best_mix(lines, catalog, request, today) { not is_bag_too_large(lines, catalog) }
+  } by {
+    bag_fits(lines, catalog, request, today)
+  }
+
+  prove not is_too_large(catalog, request, today)
+}
+
+pub spec fn is_ordinary_order(catalog: Catalog, request: Request, today: Date) -> Bool {
+  is_ordinary_meadow(request)
+    and catalog.blending_fee <= 1_000_000
+    and every name, _ in request.mix {
+      catalog.species.get(name) is some(species) and is_ordinary_species(species, today)
+    }
+}
+
+// Up to a square kilometer, at up to 10,000 live seeds to the square meter.
+spec fn is_ordinary_meadow(request: Request) -> Bool {
+  request.square_meters <= 1_000_000 and request.seeds_per_square_meter <= 10_000
+}
+
+// It's weighed in steps of up to 100 kg and has a lot that can be sold. Each such lot has at least
+// 100 live seeds in a kilogram, which costs up to 50,000.00.
+spec fn is_ordinary_species(species: Species, today: Date) -> Bool {
+  is_in_stock = any lot in species.lots { can_be_sold(lot, today) }
+  is_in_stock and species.increment_grams <= 100_000 and every lot in species.lots {
+    if can_be_sold(lot, today) { is_ordinary_lot(species, lot) }
+  }
+}
+
+spec fn can_be_sold(lot: Lot, today: Date) -> Bool {
+  lot.analysis.tested_on <= today <= lot.analysis.valid_through
+    and lot.analysis.purity > 0
+    and lot.analysis.germination > 0
+}
+
+spec fn is_ordinary_lot(species: Species, lot: Lot) -> Bool {
+  live_units(species, lot) >= 100 * 100_000_000 and lot.price.per_kg <= 50_000
+}
+
+// The live seeds in a kilogram of the lot, with eight decimal places.
+spec fn live_units(species: Species, lot: Lot) -> Int {
+  species.seeds_per_gram.units * lot.analysis.purity.units * lot.analysis.germination.units
+}
+
+// What one species of an ordinary order can come to. 10,000 of each still fit in 64 bits.
+const most_seeds = 10_000_000_000
+const most_milligrams = 100_000_100_000_000
+const most_cents = 5 * most_milligrams
+
+proof fn seeds_fit(request: Request, share: Share, seeds: Int) {
+  require is_ordinary_meadow(request), is_asked_for(request, share, seeds)
+  claim 1 <= seeds <= most_seeds
+}
+
+proof fn offer_fits(species: Species, lot: Lot, weight: Weight, seeds: Int, today: Date) {
+  require is_ordinary_species(species, today), species.lots.has(lot), 1 <= seeds <= most_seeds
+  require fills(species, lot, weight, seeds, today)
+  claim weight.units <= most_milligrams and cents_for(lot.price, weight) <= most_cents
+  prove can_be_sold(lot, today)
+  prove is_ordinary_lot(species, lot)
+  prove weight.units <= most_milligrams
+  prove lot.price.rate_for(weight).units <= 5_000_000
+}
+
+proof fn share_fits(species: Species, share: Share, request: Request, today: Date) {
+  require is_ordinary_meadow(request), is_ordinary_species(species, today)
+  claim not is_share_too_large(species, share, request, today)
+
+  seeds =
+    (request.square_meters.units * request.seeds_per_square_meter * share.units).ceil_div(1_000_000)
+  prove is_asked_for(request, share, seeds)
+  seeds_fit(request, share, seeds)
+  if species.lots.first_where(lot => can_be_sold(lot, today)) is some(lot) {
+    step = species.increment_grams.units
+    live = live_units(species, lot)
+    prove live >= 10_000_000_000
+    steps = (seeds * 100_000_000_000_000).ceil_div(live * step)
+    prove steps * step * live >= seeds * 100_000_000_000_000
+    prove (steps * step - step) * live < seeds * 100_000_000_000_000
+    prove 0 < steps * step <= most_milligrams
+    prove (steps * step) % step == 0
+    weight: Weight = Grams.units(steps * step)
+    prove fills(species, lot, weight, seeds, today)
+    offer_fits(species, lot, weight, seeds, today)
+    prove not costs_at_least(Int.max_value() + 1, species, seeds, today)
+  }
+}
+
+proof fn bag_fits(lines: [Line], catalog: Catalog, request: Request, today: Date) {
+  require is_ordinary_order(catalog, request, today), is_best_mix(lines, catalog, request, today)
+  claim not is_bag_too_large(lines, catalog)
+
+  prove request.mix.size <= 10_000 by {
+    sum_bounds(request.mix.values(), share => share.units, 1, 10_000)
+  }
+
+  prove lines.size <= 10_000
+  prove every line in lines {
+    line.offer.weight.units <= most_milligrams and line.offer.cost.units <= most_cents
+  } by {
+    if request.mix.get(line.species) is some(share)
+        and catalog.species.get(line.species) is some(species) {
+      seeds_fit(request, share, line.live_seeds)
+      offer_fits(species, line.offer.lot, line.offer.weight, line.live_seeds, today)
+    }
+  }
+
+  sum_bounds(lines, line => line.offer.weight.units, 0, most_milligrams)
+  sum_bounds(lines, line => line.offer.cost.units, 0, most_cents)
+}
