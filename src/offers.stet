@@ -38,6 +38,21 @@ pub spec fn costs_at_least(cents: Int, species: Species, seeds: Int, today: Date
   }
 }
 
+// Whether each lot that could fill the need at the offer's cost has a test that expires later, or
+// on the same day and isn't listed earlier.
+pub spec fn wins_ties(offer: Offer, species: Species, seeds: Int, today: Date) -> Bool {
+  position = species.lots.find(offer.lot) else return false
+  every index, lot in species.lots {
+    every weight: Weight {
+      if fills(species, lot, weight, seeds, today)
+          and cents_for(lot.price, weight) == offer.cost.units {
+        offer.lot.analysis.valid_through < lot.analysis.valid_through
+          or (offer.lot.analysis.valid_through == lot.analysis.valid_through and position <= index)
+      }
+    }
+  }
+}
+
 fn offer_from(species: Species, lot: Lot, seeds: SeedCount, today: Date) -> Offer? {
   if not lot.is_usable(today) { return none }
   bulk = Bulk {
@@ -55,6 +70,7 @@ fn offer_from(species: Species, lot: Lot, seeds: SeedCount, today: Date) -> Offe
 pub fn cheapest(species: Species, seeds: SeedCount, today: Date) -> Offer? {
   claim if result is some(offer) { is_sound(offer, species, seeds, today) }
   claim if result is some(offer) { costs_at_least(offer.cost.units, species, seeds, today) }
+  claim if result is some(offer) { wins_ties(offer, species, seeds, today) }
 
   // It gives up only if no lot can fill the need at a cost that Money can hold.
   claim if result is none { costs_at_least(Int.max_value() + 1, species, seeds, today) }

@@ -3,7 +3,7 @@ import time { Date }
 import unicode
 import ./catalog { Catalog, Name, Species }
 import ./label { Ingredient, Label }
-import ./offers { Offer, costs_at_least, is_sound }
+import ./offers { Offer, costs_at_least, is_sound, wins_ties }
 import ./request { Request, Share, is_asked_for }
 import ./units { Money, SeedCount }
 
@@ -62,6 +62,7 @@ pub spec fn is_best(
   is_asked_for(request, share, line.live_seeds)
     and is_sound(line.offer, species, line.live_seeds, today)
     and costs_at_least(line.offer.cost.units, species, line.live_seeds, today)
+    and wins_ties(line.offer, species, line.live_seeds, today)
 }
 
 // Whether there's a line for each requested species, in the request's order, and each is the best.
