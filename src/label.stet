@@ -29,13 +29,25 @@ pub fn Label.sell_by(self) -> Date {
   @ingredients.map(item => item.analysis.valid_through).min() else never
 }
 
+// Returns each ingredient's part of the net weight.
+fn Label.percents(self) -> List<Percent> {
+  claim result.size == @ingredients.size
+  claim result.sum(percent => percent.units) == 10_000
+
+  // Each is less than 0.01% from the exact figure.
+  claim every index, item in @ingredients {
+    (result[index].units * @net_weight.units - 10_000 * item.weight.units).abs() < @net_weight.units
+  }
+
+  Percent(100).split_by_weights(@ingredients.map(item => item.weight.units))
+    else panic("a label has ingredients, and each has a weight")
+}
+
 // Weights are printed with all their decimal places, so the printed ones add up too.
 pub fn Label.text(self) -> Text {
   claim never panics
 
-  percents = Percent(100).split_by_weights(@ingredients.map(item => item.weight.units))
-    else panic("a label has ingredients, and each has a weight")
-
+  percents = @percents()
   var rows: List<List<Text>> = [
     ["Species", "Lot", "Weight", "Of bag", "Purity", "Germination", "Tested"],
   ]

@@ -37,6 +37,29 @@ test "the printed weights add up to the printed net weight, and the shares to 10
   expect rows.sum(row => number_at(row, 4)) == 10_000
 }
 
+test "each printed share is less than 0.01% from its own ingredient's part of the weight" (
+  first: u32,
+  others: List<u32>,
+) {
+  milligrams = ([first] + others).map(n => Int(n) + 1)
+  net = milligrams.sum()
+  for index, share in printed_shares(milligrams) {
+    expect (share * net - 10_000 * milligrams[index]).abs() < net
+  }
+}
+
+// Returns the "Of bag" column for these weights, in hundredths of a percent.
+fn printed_shares(milligrams: [Int]) -> List<Int> {
+  ingredients = milligrams.map(n => ingredient("Fescue", Grams.units(n)))
+  text = (Label.of(1, ingredients) else panic("that weight fits")).text()
+  text.lines()[2..2 + milligrams.size].map(row => number_at(row, 4))
+}
+
+test "equal weights can differ by 0.01%, and a trace can show as nothing" {
+  expect printed_shares([7, 7, 7]) == [3334, 3333, 3333]
+  expect printed_shares([1, 1_000_000]) == [0, 10_000]
+}
+
 test "a bag that's too heavy to add up has no label" {
   heaviest = ingredient("Oak", Grams.units(Int.max_value()))
   expect Label.of(1, [heaviest]) is some(label) and label.text().contains("100.00%  100.00%")

@@ -145,6 +145,7 @@ pub fn quote(catalog: Catalog, request: Request, today: Date) -> Quote fails Ref
   claim never panics
   claim if succeeds { is_best_mix(result.lines, catalog, request, today) }
   claim if succeeds { result.blending_fee == catalog.blending_fee }
+  claim if succeeds { result.label.square_meters == request.square_meters }
 
   // Nobody is sent expired seed, and the seed never takes anything off the bill.
   claim if succeeds {
