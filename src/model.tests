@@ -1,113 +1,92 @@
-// Compares `quote` with a slow model of a clerk, who adds one step at a time to the scale until
-// there's enough, and does so for every lot. It calls none of the library's rules.
-import time { Date }
-import ./catalog { Analysis, Catalog, Lot, Species }
-import ./prices { PriceList, QuantityBreak }
-import ./quotes
-import ./request { Request }
+// Compares `quote` with a slow model of a clerk, who scoops seed onto the scale until there's
+// enough, and does so for every lot. It calls none of the library's rules.
+import sim
+import ./orders { MixSize, Order, Plant, Sack, draw_order }
+import ./quotes { Refusal }
 import ./samples { today }
-import ./units { Grams, Money, Percent, PerGram, SquareMeters }
 
-type Few = Int where 1 <= it <= 20
-type Tenths = Int where 0 <= it <= 10
-type DaysFromNow = Int where -1 <= it <= 11
+data Pick { plant: Plant, seeds: Int, sack: Int, milligrams: Int, cents_per_kg: Int, cents: Int }
 
-// A test lasts ten days here, so a lot may have expired, or not have been tested yet.
-const test_days = 10
+// Finds the most whole steps that still fall short, by ever smaller scoops, and adds one more.
+fn clerk_weighs(plant: Plant, sack: Sack, seeds: Int) -> i128 {
+  live_per_milligram = i128(plant.seeds_per_kg) * sack.purity * sack.germination
+  wanted = i128(seeds) * 1_000_000 * 10_000 * 10_000
+  var scoop = i128(plant.step_milligrams), on_scale = i128(0)
+  while scoop * live_per_milligram < wanted { scoop *= 2 }
+  while scoop > plant.step_milligrams {
+    scoop /= 2
+    if (on_scale + scoop) * live_per_milligram < wanted { on_scale += scoop }
+  }
 
-data Sack {
-  purity: Tenths,
-  germination: Tenths,
-  expires_in: DaysFromNow,
-  bulk_cents_per_gram: Few,
-  markup: Tenths,  // the extra cents per gram below the break
-  break_grams: Few,
+  on_scale + plant.step_milligrams
 }
 
-data Plant { seeds_per_gram: Few, step_decigrams: Few, sacks: [Sack; 3] }
-data Pick { sack: Int, decigrams: Int, cents: Int, expires_in: Int }
+// The rate of the heaviest break that's reached.
+fn clerk_rate(sack: Sack, milligrams: Int) -> Int {
+  reached = sack.tiers.filter(tier => tier.milligrams <= milligrams)
+  reached.max_by(tier => tier.milligrams)?.cents_per_kg else sack.cents_per_kg
+}
 
-fn clerk_picks(plant: Plant, seeds: Int) -> Pick? {
+fn can_sell(sack: Sack) -> Bool {
+  sack.tested_in <= 0 <= sack.expires_in and sack.purity * sack.germination > 0
+}
+
+fn clerk_picks(order: Order, plant: Plant) -> Pick {
+  if not plant.is_listed { fail Refusal.unknown_species(plant.name) }
+  if not plant.sacks.any(can_sell) { fail Refusal.no_usable_lot(plant.name) }
+  millionths = i128(order.square_decimeters) * order.seeds_per_square_meter * plant.share
+  seeds = Int.of((millionths + 999_999) / 1_000_000) else fail Refusal.too_large
+
   var picks = List<Pick>()
   for index, sack in plant.sacks {
-    live_thousandths_per_decigram = plant.seeds_per_gram * sack.purity * sack.germination
-    if sack.expires_in < 0 or sack.expires_in > test_days { continue }
-    if live_thousandths_per_decigram == 0 { continue }
-
-    var decigrams = 0
-    while decigrams * live_thousandths_per_decigram < seeds * 1000 {
-      decigrams += plant.step_decigrams
-    }
-
-    markup = if decigrams < sack.break_grams * 10 { sack.markup } else { 0 }
-    cents = (decigrams * (sack.bulk_cents_per_gram + markup) + 5) / 10
-    picks.push(Pick { sack: index, decigrams, cents, expires_in: sack.expires_in })
+    if not can_sell(sack) { continue }
+    milligrams = Int.of(clerk_weighs(plant, sack, seeds)) else continue
+    cents_per_kg = clerk_rate(sack, milligrams)
+    cents = Int.of((i128(milligrams) * cents_per_kg + 500_000) / 1_000_000) else continue
+    picks.push(Pick { plant, seeds, sack: index, milligrams, cents_per_kg, cents })
   }
 
-  picks.sort_by(pick => (pick.cents, pick.expires_in, pick.sack))
-  picks.first()
+  picks.sort_by(pick => (pick.cents, plant.sacks[pick.sack].expires_in, pick.sack))
+  picks.first() else fail Refusal.too_large
 }
 
-fn in_days(days: Int) -> Date { today.plus_days(days) else panic("that date is near") }
+data Bag { picks: List<Pick>, milligrams: Int, cents: Int }
 
-fn Sack.lot(self, id: Str) -> Lot {
-  analysis = Analysis {
-    purity: Percent(@purity * 10),
-    germination: Percent(@germination * 10),
-    tested_on: in_days(@expires_in - test_days),
-    valid_through: in_days(@expires_in),
-  }
-
-  tier = QuantityBreak { from_grams: Grams(@break_grams), per_kg: Money(@bulk_cents_per_gram * 10) }
-  Lot {
-    id,
-    analysis,
-    price: PriceList { per_kg: tier.per_kg + Money(@markup * 10), breaks: [tier] },
-  }
+fn clerk_fills(order: Order) -> Bag {
+  picks = order.plants.map(plant => clerk_picks(order, plant))
+  milligrams = Int.of(picks.sum(pick => i128(pick.milligrams))) else fail Refusal.too_large
+  cents = Int.of(picks.sum(pick => i128(pick.cents)) + order.fee_cents) else fail Refusal.too_large
+  Bag { picks, milligrams, cents }
 }
 
-fn Plant.species(self) -> Species {
-  Species {
-    seeds_per_gram: PerGram(@seeds_per_gram),
-    increment_grams: Grams.units(@step_decigrams * 100),
-    lots: List.filled_by(@sacks.size, index => @sacks[index].lot("{index}")),
-  }
-}
-
-test "a quote matches the clerk's" (
-  grass: Plant,
-  flower: Plant,
-  area: Few,
-  rate: Few,
-  flower_percent: Few,
-) {
-  catalog = Catalog {
-    blending_fee: 3.25,
-    species: Map.of_pairs([("flower", flower.species()), ("grass", grass.species())]),
-  }
-
-  request = Request {
-    square_meters: SquareMeters(area),
-    seeds_per_square_meter: rate,
-    mix: Map.of_pairs([
-      ("grass", Percent(100 - flower_percent)),
-      ("flower", Percent(flower_percent)),
-    ]),
-  }
-
-  var picks = List<Pick>()
-  for (plant, percent) in [(grass, 100 - flower_percent), (flower, flower_percent)] {
-    pick = clerk_picks(plant, (area * rate * percent + 99) / 100) else {
-      expect quotes.quote(catalog, request, today) fails :no_usable_lot(_)
+fn expect_clerks_answer(order: Order) {
+  bag = clerk_fills(order) catch refusal {
+    _ = quotes.quote(order.catalog(), order.request(), today) catch e {
+      expect e == refusal
       return
     }
 
-    picks.push(pick)
+    panic("the clerk refused this order: {refusal}")
   }
 
-  quote = quotes.quote(catalog, request, today)
-  expect quote.price.units == picks.sum(pick => pick.cents) + 325
-  expect quote.label.net_weight.units == picks.sum(pick => pick.decigrams) * 100
-  expect quote.label.ingredients.map(item => "{item.lot} {item.weight.units}")
-    == picks.map(pick => "{pick.sack} {pick.decigrams * 100}")
+  quote = quotes.quote(order.catalog(), order.request(), today)
+  expect quote.price.units == bag.cents
+  expect quote.label.net_weight.units == bag.milligrams
+  expect quote.label.ingredients.map(item => "{item.species} {item.lot} {item.weight.units}")
+    == bag.picks.map(pick => "{pick.plant.name} L-{pick.sack} {pick.milligrams}")
+  expect quote.lines.map(
+    line => "{line.live_seeds} {line.offer.per_kg.units} {line.offer.cost.units}"
+  ) == bag.picks.map(pick => "{pick.seeds} {pick.cents_per_kg} {pick.cents}")
+}
+
+test "a quote matches the clerk's" (size: MixSize) { expect_clerks_answer(draw_order(size)) }
+
+test "a mix that's out of stock is refused as the clerk refuses it" (size: MixSize) {
+  var order = draw_order(size)
+  for _ in 0..=Sim.below(3) { order.spoil_a_plant() }
+  expect_clerks_answer(order)
+}
+
+test "a vast meadow is priced or refused as the clerk does it" (size: MixSize) {
+  expect_clerks_answer(draw_order(size, area_digits: 18))
 }
