@@ -5,7 +5,14 @@ import ./orders { MixSize, Order, Plant, Sack, draw_order }
 import ./quotes { Refusal }
 import ./samples { today }
 
-data Pick { plant: Plant, seeds: Int, sack: Int, milligrams: Int, cents_per_kg: Int, cents: Int }
+pub data Pick {
+  plant: Plant,
+  seeds: Int,
+  sack: Int,
+  milligrams: Int,
+  cents_per_kg: Int,
+  cents: Int,
+}
 
 // Finds the most whole steps that still fall short, by ever smaller scoops, and adds one more.
 fn clerk_weighs(plant: Plant, sack: Sack, seeds: Int) -> i128 {
@@ -50,9 +57,9 @@ fn clerk_picks(order: Order, plant: Plant) -> Pick {
   picks.first() else fail Refusal.too_large
 }
 
-data Bag { picks: List<Pick>, milligrams: Int, cents: Int }
+pub data Bag { picks: List<Pick>, milligrams: Int, cents: Int }
 
-fn clerk_fills(order: Order) -> Bag {
+pub fn clerk_fills(order: Order) -> Bag {
   picks = order.plants.map(plant => clerk_picks(order, plant))
   milligrams = Int.of(picks.sum(pick => i128(pick.milligrams))) else fail Refusal.too_large
   cents = Int.of(picks.sum(pick => i128(pick.cents)) + order.fee_cents) else fail Refusal.too_large
