@@ -19,7 +19,13 @@ pub Catalog is Json
 pub data Species { seeds_per_gram: SeedsPerGram, increment_grams: Weight, lots: List<Lot> }
   where has_distinct_ids(lots), "a lot is listed twice"
 
-fn has_distinct_ids(lots: [Lot]) -> Bool { Set.of(lots.map(lot => lot.id)).size == lots.size }
+fn has_distinct_ids(lots: [Lot]) -> Bool {
+  claim result == every later in 0..lots.size {
+    every earlier in 0..later { lots[earlier].id != lots[later].id }
+  }
+
+  Set.of(lots.map(lot => lot.id)).size == lots.size
+}
 
 pub data Lot { id: Name, analysis: Analysis, price: PriceList }
 

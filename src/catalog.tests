@@ -40,6 +40,18 @@ test "a name has to be printable, and listed once" {
   expect refusal("Little bluestem", "Butterfly milkweed").ends_with("appears twice")
 }
 
+test "a name can't hold anything that would move or reorder the label's text" {
+  unsafe = each(`\t`, `\r`, `\u0000`, `\u001b`, `\u007f`, `\u0085`, `\u2028`, `\u202e`)
+  expect refusal(each("LB-25", "Little bluestem"), "a{unsafe}b")
+    .ends_with("can't be blank or hold control characters")
+}
+
+test "a lot that's listed twice is found wherever it is" {
+  ids = [each("a", "b"), each("b", "c"), each("a", "c", "d"), each("a", "b", "c", "d", "e")]
+  has_repeat = ids.any(id => ids.count(other => other == id) > 1)
+  expect has_distinct_ids(ids.map(id => samples.lot_of(id, 10))) == not has_repeat
+}
+
 test "a lot that contradicts itself, or has a misspelled field, is refused" {
   expect refusal("2027-06-30", "2026-06-30").ends_with("valid_through is before tested_on")
   expect refusal("59.00", "69.00").ends_with("a quantity break can't raise the price")

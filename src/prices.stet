@@ -35,6 +35,11 @@ pub fn PriceList.rate_for(self, weight: Weight) -> Price {
   rate
 }
 
+// No list hides a break that would never be charged, or has two rates for one weight.
+pub proof fn each_break_is_charged(prices: PriceList) {
+  claim every tier in prices.breaks { prices.rate_for(tier.from_grams) == tier.per_kg }
+}
+
 const milligrams_per_kg = 1_000_000
 
 // Weight × rate, to the nearest cent, with a half rounded up.
