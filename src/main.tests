@@ -1,6 +1,7 @@
 // These tests run the real main on a simulated machine.
 import tasks
 import server/scenarios { CommandResult, run_command, start_command, write_file }
+import ./orders { MixSize, draw_order }
 import ./samples
 
 const catalog_json: Str = embed "../example/catalog.json"
@@ -24,6 +25,22 @@ test "the example prints its bill and its label" with scenarios {
   with_tool(() => {
     expect run_command("catalog request --date 2027-01-07")
       == CommandResult { stdout: example_quote }
+  })
+}
+
+test "the command prints the library's answer for a drawn mix" (size: MixSize) with scenarios {
+  order = draw_order(size)
+  expected = {
+    priced = quotes.quote(order.catalog(), order.request(), samples.today)
+    CommandResult { stdout: "{priced.bill()}\n{priced.label.text()}" }
+  } catch :too_large {
+    failure(1, "the mix is too large to count, weigh or price")
+  }
+
+  with_tool(() => {
+    write_file("catalog", json.encode(order.catalog()))
+    write_file("request", json.encode(order.request()))
+    expect run_command("catalog request --date 2027-01-07") == expected
   })
 }
 
@@ -51,6 +68,14 @@ test "a wrong file or argument exits with 2" with scenarios {
       == failure(2, "short: the shares in the mix must add up to 100")
     expect run_command("catalog request --date 2027-02-30").exit_code == 2
     expect run_command("TZ=Nowhere/Land catalog request").exit_code == 2
+  })
+}
+
+test "a misspelled field is refused, and doesn't cost the customer a break" with scenarios {
+  with_tool(() => {
+    write_file("catalog", catalog_json.replace("breaks", "brakes"))
+    reason = `"species.*.lots[1].price": line 16: the name at column 39 isn't allowed here`
+    expect run_command("catalog request --date 2027-01-07") == failure(2, "catalog: {reason}")
   })
 }
 
