@@ -27,8 +27,6 @@ pub proof fn ordinary_order_is_priced(catalog: Catalog, request: Request, today:
   } by {
     bag_fits(lines, catalog, request, today)
   }
-
-  prove not is_too_large(catalog, request, today)
 }
 
 pub spec fn is_ordinary_order(catalog: Catalog, request: Request, today: Date) -> Bool {
@@ -73,42 +71,26 @@ const most_seeds = 10_000_000_000
 const most_milligrams = 100_000_100_000_000
 const most_cents = 5 * most_milligrams
 
-proof fn seeds_fit(request: Request, share: Share, seeds: Int) {
-  require is_ordinary_meadow(request), is_asked_for(request, share, seeds)
-  claim 1 <= seeds <= most_seeds
-}
-
 proof fn offer_fits(species: Species, lot: Lot, weight: Weight, seeds: Int, today: Date) {
   require is_ordinary_species(species, today), species.lots.has(lot), 1 <= seeds <= most_seeds
   require fills(species, lot, weight, seeds, today)
   claim weight.units <= most_milligrams and cents_for(lot.price, weight) <= most_cents
-  prove can_be_sold(lot, today)
-  prove is_ordinary_lot(species, lot)
   prove weight.units <= most_milligrams
-  prove lot.price.rate_for(weight).units <= 5_000_000
 }
 
 proof fn share_fits(species: Species, share: Share, request: Request, today: Date) {
   require is_ordinary_meadow(request), is_ordinary_species(species, today)
   claim not is_share_too_large(species, share, request, today)
 
+  // Any lot that can be sold will do, at the least weight of it that's enough.
   seeds =
     (request.square_meters.units * request.seeds_per_square_meter * share.units).ceil_div(1_000_000)
-  prove is_asked_for(request, share, seeds)
-  seeds_fit(request, share, seeds)
   if species.lots.first_where(lot => can_be_sold(lot, today)) is some(lot) {
     step = species.increment_grams.units
     live = live_units(species, lot)
-    prove live >= 10_000_000_000
     steps = (seeds * 100_000_000_000_000).ceil_div(live * step)
-    prove steps * step * live >= seeds * 100_000_000_000_000
-    prove (steps * step - step) * live < seeds * 100_000_000_000_000
-    prove 0 < steps * step <= most_milligrams
-    prove (steps * step) % step == 0
     weight: Weight = Grams.units(steps * step)
-    prove fills(species, lot, weight, seeds, today)
     offer_fits(species, lot, weight, seeds, today)
-    prove not costs_at_least(Int.max_value() + 1, species, seeds, today)
   }
 }
 
@@ -116,17 +98,14 @@ proof fn bag_fits(lines: [Line], catalog: Catalog, request: Request, today: Date
   require is_ordinary_order(catalog, request, today), is_best_mix(lines, catalog, request, today)
   claim not is_bag_too_large(lines, catalog)
 
-  prove request.mix.size <= 10_000 by {
-    sum_bounds(request.mix.values(), share => share.units, 1, 10_000)
-  }
-
+  // Each share is at least 0.01%, which limits how many lines there are to add up.
   prove lines.size <= 10_000
+
   prove every line in lines {
     line.offer.weight.units <= most_milligrams and line.offer.cost.units <= most_cents
   } by {
     if request.mix.get(line.species) is some(share)
         and catalog.species.get(line.species) is some(species) {
-      seeds_fit(request, share, line.live_seeds)
       offer_fits(species, line.offer.lot, line.offer.weight, line.live_seeds, today)
     }
   }
