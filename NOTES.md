@@ -15,6 +15,8 @@ SPEC.md is silent on these. Each has the answer that the program gives today.
 4. No other lot with a current test would have supplied my seed for less.
 5. The ingredient weights on my label add up to the bag's net weight exactly.
 6. I pay for the seed in the bag, with every quantity break that it reaches, and one blending fee. Nothing else.
+7. If every species that I ask for can be supplied, I get a price, unless the order is too large for 64 bits.
+8. The costs and the fee on my bill add up to its price, and my label describes my meadow and my bag.
 
 ## Other rules
 - A species' live seeds are rounded up to a whole seed before they're turned into a weight.
@@ -23,5 +25,6 @@ SPEC.md is silent on these. Each has the answer that the program gives today.
 - The blending fee is charged on every bag, even one of a single species.
 - Species are matched by their exact names, and are printed in the request's order.
 - A catalog is refused if it lists a lot twice in one species, if a quantity break raises the price or contradicts another, if a test expires before its date, or if a name is blank or has control characters.
-- The label's percentages are rounded so that they add up to 100.00, so two equal weights can differ by 0.01%, and a trace can show as 0.00%.
-- There's no upper limit on an order, except that its seeds, milligrams and cents have to fit in 64 bits. One that doesn't is refused as too large.
+- The label's percentages are rounded so that they add up to 100.00, and each is less than 0.01% from exact. So two equal weights can differ by 0.01%, and a trace can show as 0.00%.
+- There's no upper limit on an order, except that its seeds, milligrams and cents have to fit in 64 bits. One that doesn't is refused as too large. A lot whose own weight or cost doesn't fit is passed over, but a dearer lot isn't chosen to make the net weight fit.
+- If several species can't be supplied, the refusal is about the first of them in the request.

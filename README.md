@@ -78,14 +78,28 @@ A quote has `lines`, `blending_fee`, `price` and `label`, and `bill()` and `labe
 
 Proved, of every quote that the library returns:
 
-- It has each requested species once. Each weight is a multiple of the species' increment and supplies at least the live seed requested, and one increment less wouldn't.
+- It has each requested species once, in the request's order. Each weight is a multiple of the species' increment and supplies at least the live seed requested, and one increment less wouldn't.
 - Every lot in it has a test that's current on the day of the sale, and the label's sell-by date is the first of their last valid days.
-- No other lot with a current test would cost less, for the least weighable amount of it that's enough.
+- No other lot with a current test would cost less, for the least weighable amount of it that's enough. A tie goes to the test that expires first, and then to the lot listed first. This leaves out a lot whose weight in milligrams wouldn't fit in 64 bits.
 - Each cost is the weight at the best rate that it reaches, and the price is those costs plus the catalog's fee.
-- The label has the species, lots, test results and weights that are charged for, and its weights add up to its net weight exactly.
+- The label has the request's area, and the species, lots, test results and weights that are charged for. Its weights add up to its net weight exactly.
+- The label's "Of bag" percentages add up to 100.00, and each is less than 0.01% from its own ingredient's part of the weight.
 
-It's also proved that a species is refused as unknown, or as having no usable lot, only when that's true.
+Proved, of when a mix gets a price:
 
-Only tested: the printed text of the bill and the label, including that the printed weights add up; how ties between lots are broken; when a mix is refused as too large; that nothing panics; and the command, including how it finds today's date. Whole quotes are also compared with a slow model.
+- It's refused only for a true reason: a requested species isn't in the catalog, or has no usable lot, or the mix is too large. Too large means that a species' seeds don't fit in 64 bits, or that none of its usable lots has a weight and a cost that do, or that the chosen lots' net weight or price doesn't.
+- An ordinary order always gets a price, however many species it has. That's up to 1 km², 10,000 seeds to the m² and a fee of 1,000,000.00. Each species has a usable lot and an increment of up to 100 kg, and each of its usable lots has at least 100 live seeds in a kilogram and costs up to 50,000.00 for it. These aren't limits of the library, and src/ordinary.stet has the proof.
+- `quote`, `bill()` and `label.text()` never panic. Running out of memory isn't covered.
+
+It's also proved that the check for a lot that's listed twice is right, and that every break in a price list is the rate charged at its own weight.
+
+The proofs stop at the values in a quote. Only tested:
+
+- **The printed text.** On drawn mixes, every cell of the bill and the label is compared with a slow model. The printed costs and fee are added up to the printed price, and the printed weights to the net weight. The columns' layout is checked on examples only.
+- **Which refusal is given** when several species have a problem, and its wording.
+- **Reading JSON,** and which names are refused.
+- **The command,** including how it finds today's date, and that it doesn't panic.
+
+Whole quotes and refusals are also compared with that model, which shares no code with the library or its claims. The drawn mixes have 1 to 120 species, up to 5 lots of each and up to 4 breaks to a lot, and use every decimal place that the inputs allow. A script prices the largest mix, of 10,000 species.
 
 Checked at run time: the inputs' ranges and rules, such as that the shares add up to 100. JSON that breaks one is refused with the reason, and building such a record in code panics.
