@@ -52,14 +52,12 @@ Start from [example/catalog.json](example/catalog.json) and [example/request.jso
 
 ## The library
 
-Call `quotes.quote` with a catalog, a request and the day of the sale. It reads no files and no clock. The inputs are plain records, which you can build yourself or read from JSON, as this module in src/ would:
+Add this folder to your Stet project with `stet add DIR shop/seedmix`, where `shop` is any scope that you like. Then call `seedmix.quote` with a catalog, a request and the day of the sale. It reads no files and no clock. The inputs are plain records, which you can build yourself or read from JSON:
 
 ```stet
 import json
 import time { Date }
-import ./catalog { Catalog }
-import ./quotes
-import ./request { Request }
+import shop/seedmix { Catalog, Request }
 
 pub fn price_tag(catalog_json: Str, today: Date) -> Text {
   meadow = Request {
@@ -67,7 +65,7 @@ pub fn price_tag(catalog_json: Str, today: Date) -> Text {
     seeds_per_square_meter: 400,
     mix: Map.of_pairs([("Little bluestem", 70), ("Black-eyed Susan", 30)]),
   }
-  quote = quotes.quote(json.decode_strict<Catalog>(catalog_json), meadow, today)
+  quote = seedmix.quote(json.decode_strict<Catalog>(catalog_json), meadow, today)
   "{quote.label.net_weight} g for {quote.price}"
 }
 ```
