@@ -5,12 +5,10 @@
 import cli
 import io
 import json { Json }
+import seedmix { Catalog, Quote, Refusal, Request }
 import system
 import time { Date }
 import zone
-import ./catalog { Catalog }
-import ./quotes { Quote, Refusal }
-import ./request { Request }
 
 // Prices a meadow seed mix, and prints its bill and its bag label.
 data Options {
@@ -37,7 +35,7 @@ fn local_date() -> Date {
 
 fn quote_for(options: Options) -> Quote {
   today = options.date else local_date()
-  quotes.quote(load<Catalog>(options.catalog), load<Request>(options.request), today)
+  seedmix.quote(load<Catalog>(options.catalog), load<Request>(options.request), today)
 }
 
 fn main() -> u8 {

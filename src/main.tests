@@ -31,7 +31,7 @@ test "the example prints its bill and its label" with scenarios {
 test "the command prints the library's answer for a drawn mix" (size: MixSize) with scenarios {
   order = draw_order(size)
   expected = {
-    priced = quotes.quote(order.catalog(), order.request(), samples.today)
+    priced = seedmix.quote(order.catalog(), order.request(), samples.today)
     CommandResult { stdout: "{priced.bill()}\n{priced.label.text()}" }
   } catch :too_large {
     failure(1, "the mix is too large to count, weigh or price")
@@ -110,7 +110,7 @@ test "a damaged catalog doesn't hang or crash the library" (position: u16, new_b
   if new_byte is some(byte) { input[index] = byte } else { input.truncate(index) }
   meadow = json.decode_strict<Request>(request_json)
   tasks.isolated(limits: tasks.Limits { cpu: :total(1s), memory: 1 << 28 }, () => {
-    priced = quotes.quote(json.decode_strict<Catalog>(input), meadow, samples.today) catch _ {
+    priced = seedmix.quote(json.decode_strict<Catalog>(input), meadow, samples.today) catch _ {
       return
     }
 
