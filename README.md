@@ -11,8 +11,8 @@ The price is those costs plus a blending fee. If any species can't be supplied, 
 
 ## The command
 
-    stet build
-    tmp/main example/catalog.json example/request.json --date 2027-01-07
+    stet build src/seedmix/main.stet -o tmp/seedmix
+    tmp/seedmix example/catalog.json example/request.json --date 2027-01-07
 
 That prints the bill, and then the bag label:
 

@@ -2,7 +2,7 @@
 // enough, and does so for every lot. It calls none of the library's rules.
 import sim
 import ./orders { MixSize, Order, Plant, Sack, draw_order }
-import ./quotes { Refusal }
+import ../seedmix { Refusal }
 import ./samples { today }
 
 pub data Pick {
@@ -68,7 +68,7 @@ pub fn clerk_fills(order: Order) -> Bag {
 
 fn expect_clerks_answer(order: Order) {
   bag = clerk_fills(order) catch refusal {
-    _ = quotes.quote(order.catalog(), order.request(), today) catch e {
+    _ = seedmix.quote(order.catalog(), order.request(), today) catch e {
       expect e == refusal
       return
     }
@@ -76,7 +76,7 @@ fn expect_clerks_answer(order: Order) {
     panic("the clerk refused this order: {refusal}")
   }
 
-  quote = quotes.quote(order.catalog(), order.request(), today)
+  quote = seedmix.quote(order.catalog(), order.request(), today)
   expect quote.price.units == bag.cents
   expect quote.label.net_weight.units == bag.milligrams
   expect quote.label.ingredients.map(item => "{item.species} {item.lot} {item.weight.units}")

@@ -4,7 +4,7 @@ import time { Date }
 import ./catalog { Catalog, Lot, Species }
 import ./offers { costs_at_least, fills }
 import ./prices { cents_for }
-import ./quotes {
+import ../seedmix {
   Line, is_bag_too_large, is_best_mix, is_share_too_large, is_too_large, is_unavailable, quote,
 }
 import ./request { Request, Share, is_asked_for }

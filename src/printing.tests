@@ -1,7 +1,7 @@
 // Reads the printed bill and label of drawn mixes, as a customer would.
 import ./model { clerk_fills }
 import ./orders { MixSize, Order, draw_order, in_days }
-import ./quotes { Quote }
+import ../seedmix { Quote }
 import ./samples { today }
 
 // A few drawn orders weigh more than 64 bits hold, and have no bill. model.tests covers those.
@@ -13,7 +13,7 @@ fn draw_printable_order(size: MixSize) -> Order {
   }
 }
 
-fn quote_of(order: Order) -> Quote { quotes.quote(order.catalog(), order.request(), today) }
+fn quote_of(order: Order) -> Quote { seedmix.quote(order.catalog(), order.request(), today) }
 
 // Columns are at least two spaces apart, and a drawn name has only single ones.
 fn cells_of(text: Str) -> List<List<Text>> {

@@ -2,6 +2,10 @@
 # Prices the largest mix there can be, 10,000 species at 0.01% each, with 20 lots of each.
 set -eu
 
+scratch=$(mktemp -d)
+trap 'rm -rf "$scratch"' EXIT
+cd "$scratch"
+
 awk 'BEGIN {
   printf "{\"blending_fee\": 5, \"species\": {"
   for (s = 1; s <= 10000; s++) {

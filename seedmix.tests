@@ -1,10 +1,10 @@
 import json
-import ./catalog { Lot }
-import ./samples { date, lot_of, species_of }
-import ./units { Grams, Percent, Weight }
+import ./src/catalog { Lot }
+import ./src/samples { date, lot_of, species_of }
+import ./src/units { Grams, Percent, Weight }
 
-const catalog_json: Str = embed "../example/catalog.json"
-const request_json: Str = embed "../example/request.json"
+const catalog_json: Str = embed "example/catalog.json"
+const request_json: Str = embed "example/request.json"
 
 fn example_catalog() -> Catalog { json.decode_strict<Catalog>(catalog_json) }
 fn example_request() -> Request { json.decode_strict<Request>(request_json) }

@@ -1,12 +1,12 @@
 // These tests run the real main on a simulated machine.
 import tasks
 import server/scenarios { CommandResult, run_command, start_command, write_file }
-import ./orders { MixSize, draw_order }
-import ./samples
+import ../orders { MixSize, draw_order }
+import ../samples
 
-const catalog_json: Str = embed "../example/catalog.json"
-const request_json: Str = embed "../example/request.json"
-const example_quote: Str = embed "../example/quote.txt"
+const catalog_json: Str = embed "../../example/catalog.json"
+const request_json: Str = embed "../../example/request.json"
+const example_quote: Str = embed "../../example/quote.txt"
 
 fn with_tool(scene: fn()) {
   scenarios.run(

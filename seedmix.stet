@@ -1,11 +1,44 @@
 // The library's entry point: `quote` prices a request from a catalog.
+
+pub module
+
 import time { Date }
 import unicode
-import ./catalog { Catalog, Name, Species }
-import ./label { Ingredient, Label }
-import ./offers { Offer, costs_at_least, is_sound, wins_ties }
-import ./request { Request, Share, is_asked_for }
-import ./units { Money, SeedCount }
+import ./src/catalog
+import ./src/label
+import ./src/offers { costs_at_least, is_sound, wins_ties }
+import ./src/prices
+import ./src/request { is_asked_for }
+import ./src/units
+
+// What a caller passes in.
+pub type Catalog = catalog.Catalog
+pub type Species = catalog.Species
+pub type Lot = catalog.Lot
+pub type Analysis = catalog.Analysis
+pub type Name = catalog.Name
+pub type PriceList = prices.PriceList
+pub type QuantityBreak = prices.QuantityBreak
+pub type Request = request.Request
+pub type Share = request.Share
+
+// The parts of a quote.
+pub type Offer = offers.Offer
+pub type Label = label.Label
+pub type Ingredient = label.Ingredient
+
+// The quantities in both.
+pub type Grams = units.Grams
+pub type Weight = units.Weight
+pub type Percent = units.Percent
+pub type Portion = units.Portion
+pub type PerGram = units.PerGram
+pub type SeedsPerGram = units.SeedsPerGram
+pub type SeedCount = units.SeedCount
+pub type Money = units.Money
+pub type Price = units.Price
+pub type SquareMeters = units.SquareMeters
+pub type Area = units.Area
 
 // One species of the mix: the live seeds that were asked for, and how they're supplied.
 pub data Line { species: Name, live_seeds: SeedCount, offer: Offer }
@@ -51,7 +84,7 @@ pub Refusal is Shown {
 }
 
 // Whether the line supplies this share of the request, from its species' cheapest current lot.
-pub spec fn is_best(
+internal spec fn is_best(
   line: Line,
   share: Share,
   catalog: Catalog,
@@ -66,14 +99,19 @@ pub spec fn is_best(
 }
 
 // Whether there's a line for each requested species, in the request's order, and each is the best.
-pub spec fn is_best_mix(lines: [Line], catalog: Catalog, request: Request, today: Date) -> Bool {
+internal spec fn is_best_mix(
+  lines: [Line],
+  catalog: Catalog,
+  request: Request,
+  today: Date,
+) -> Bool {
   lines.map(line => line.species) == request.mix.keys() and every line in lines {
     request.mix.get(line.species) is some(share) and is_best(line, share, catalog, request, today)
   }
 }
 
 // Whether each of the species' lots is expired, not yet tested, or without any live seed.
-pub spec fn is_unavailable(species: Species, today: Date) -> Bool {
+internal spec fn is_unavailable(species: Species, today: Date) -> Bool {
   every lot in species.lots {
     today > lot.analysis.valid_through
       or today < lot.analysis.tested_on
@@ -84,7 +122,7 @@ pub spec fn is_unavailable(species: Species, today: Date) -> Bool {
 
 // Whether this share's seeds don't fit in 64 bits, or no lot can supply them at a weight and a cost
 // that do.
-pub spec fn is_share_too_large(
+internal spec fn is_share_too_large(
   species: Species,
   share: Share,
   request: Request,
@@ -98,13 +136,13 @@ pub spec fn is_share_too_large(
 }
 
 // Whether the price or the net weight of these lines doesn't fit in 64 bits.
-pub spec fn is_bag_too_large(lines: [Line], catalog: Catalog) -> Bool {
+internal spec fn is_bag_too_large(lines: [Line], catalog: Catalog) -> Bool {
   lines.sum(line => line.offer.cost.units) + catalog.blending_fee.units > Int.max_value()
     or lines.sum(line => line.offer.weight.units) > Int.max_value()
 }
 
 // Whether a species that has a usable lot is too large by itself, or all of them are together.
-pub spec fn is_too_large(catalog: Catalog, request: Request, today: Date) -> Bool {
+internal spec fn is_too_large(catalog: Catalog, request: Request, today: Date) -> Bool {
   one_is = any name, share in request.mix {
     catalog.species.get(name) is some(species)
       and not is_unavailable(species, today)
