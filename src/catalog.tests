@@ -46,6 +46,22 @@ test "a name can't hold anything that would move or reorder the label's text" {
     .ends_with("can't be blank or hold control characters")
 }
 
+test "a name that prints as nothing is blank" {
+  invisible = each(`\u00ad`, `\u3164`, `\ufe0f`, `\u2800`, `\u00ad \u034f`)
+  expect refusal(each("LB-25", "Little bluestem"), invisible)
+    .ends_with("can't be blank or hold control characters")
+}
+
+test "a stray space or an invisible character doesn't hide a lot that's listed twice" {
+  expect refusal("LB-25", each("LB-26 ", `\u00a0LB-26`, `LB-26\u200b`, `LB\u00ad-26`))
+    .ends_with("a lot is listed twice")
+}
+
+test "nor does it hide a species that's listed twice" {
+  expect refusal("Little bluestem", each("Butterfly milkweed ", `Butterfly\u00a0milkweed`))
+    .ends_with("a species is listed twice")
+}
+
 test "a lot that's listed twice is found wherever it is" {
   ids = [each("a", "b"), each("b", "c"), each("a", "c", "d"), each("a", "b", "c", "d", "e")]
   has_repeat = ids.any(id => ids.count(other => other == id) > 1)
