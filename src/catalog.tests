@@ -1,3 +1,5 @@
+import sim
+import unicode
 import ./samples { date }
 
 const example: Str = embed "../example/catalog.json"
@@ -60,6 +62,60 @@ test "a stray space or an invisible character doesn't hide a lot that's listed t
 test "nor does it hide a species that's listed twice" {
   expect refusal("Little bluestem", each("Butterfly milkweed ", `Butterfly\u00a0milkweed`))
     .ends_with("a species is listed twice")
+}
+
+fn chars_where(matches: fn(Char) -> Bool) -> List<Char> {
+  var chars = List<Char>()
+  for code in 0..=0x10ffff {
+    if Char.of(u32(code)) is some(char) and not char.is_unsafe_to_print() and matches(char) {
+      chars.push(char)
+    }
+  }
+
+  chars
+}
+
+const spaces: List<Char> = chars_where(char => char.is_space())
+const invisibles: List<Char> = chars_where(char => unicode.is_default_ignorable(char))
+
+test "no space or invisible character is a name by itself, and none spoils one" {
+  for char in spaces + invisibles {
+    expect Name.of("{char}") is none
+    expect Name.of("Rye{char}") is not none
+  }
+}
+
+fn some_of(chars: [Char], least: Int) -> Text {
+  List.filled_by(least + Sim.below(3), _ => "{chars[Sim.below(chars.size)]}").join("")
+}
+
+// Returns the name as JSON, in one of the ways to type it that a reader can't tell apart.
+fn retyped(name: Str) -> Text {
+  var typed = some_of(spaces, 0)
+  for char in sim.one_of([unicode.nfc(name), unicode.nfd(name)]).chars {
+    typed.add(some_of(invisibles, 0))
+    typed.add(if char == ' ' { some_of(spaces, 1) } else { "{char}" })
+  }
+
+  json.quote(typed + some_of(spaces, 0))
+}
+
+test "two lots or species are taken for one just when their names read the same" (is_same: Bool) {
+  var names: List<Text> = ["Blé 26", "Ble 26", "blé 26", "Blé26", "Blé 2 6", "Blé 2⁶", "보리 26"]
+  first = names.remove(Sim.below(names.size))
+  second = if is_same { first } else { names[Sim.below(names.size)] }
+  (one, other, reason) = sim.one_of([
+    (`"LB-25"`, `"LB-26"`, "a lot is listed twice"),
+    (`"Little bluestem"`, `"Butterfly milkweed"`, "a species is listed twice"),
+  ])
+
+  edited = example.replace(one, retyped(first)).replace(other, retyped(second))
+  _ = json.decode_strict<Catalog>(edited) catch e {
+    expect is_same and "{e}".ends_with(reason)
+    return
+  }
+
+  expect not is_same
 }
 
 test "a lot that's listed twice is found wherever it is" {
