@@ -24,7 +24,8 @@ SPEC.md is silent on these. Each has the answer that the program gives today.
 - A lot whose test is dated after the day of the sale isn't chosen, nor is one with no live seed.
 - The blending fee is charged on every bag, even one of a single species.
 - Species are matched by their exact names, and are printed in the request's order.
-- A catalog is refused if it lists a lot twice in one species, if a quantity break raises the price or contradicts another, if a test expires before its date, or if a name is blank or has control characters.
+- A catalog is refused if it lists a species twice, or a lot twice in one species, if a quantity break raises the price or contradicts another, if a test expires before its date, or if a name is blank or has control characters.
+- Those checks go by how a name reads. They ignore invisible characters, stray spaces and how an accent was typed, so "LB-26 " repeats "LB-26". Case counts, and so does the alphabet of a letter that looks like another's.
 - The label's percentages are rounded so that they add up to 100.00, and each is less than 0.01% from exact. So two equal weights can differ by 0.01%, and a trace can show as 0.00%.
 - There's no upper limit on an order, except that its seeds, milligrams and cents have to fit in 64 bits. One that doesn't is refused as too large. A lot whose own weight or cost doesn't fit is passed over, but a dearer lot isn't chosen to make the net weight fit.
 - If several species can't be supplied, the refusal is about the first of them in the request.

@@ -89,13 +89,13 @@ Proved, of when a mix gets a price:
 - An ordinary order always gets a price, however many species it has. That's up to 1 km², 10,000 seeds to the m² and a fee of 1,000,000.00. Each species has a usable lot and an increment of up to 100 kg, and each of its usable lots has at least 100 live seeds in a kilogram and costs up to 50,000.00 for it. These aren't limits of the library, and src/ordinary.stet has the proof.
 - `quote`, `bill()` and `label.text()` never panic. Running out of memory isn't covered.
 
-It's also proved that the check for a lot that's listed twice is right, and that every break in a price list is the rate charged at its own weight.
+It's also proved that the check for a species or a lot that's listed twice compares every pair of names, and that every break in a price list is the rate charged at its own weight.
 
 The proofs stop at the values in a quote. Only tested:
 
 - **The printed text.** On drawn mixes, every cell of the bill and the label is compared with a slow model. The printed costs and fee are added up to the printed price, and the printed weights to the net weight. The columns' layout is checked on examples only.
 - **Which refusal is given** when several species have a problem, and its wording.
-- **Reading JSON,** and which names are refused.
+- **Reading JSON,** which names are refused, and which two read the same.
 - **The command,** including how it finds today's date, and that it doesn't panic.
 
 Whole quotes and refusals are also compared with that model, which shares no code with the library or its claims. The drawn mixes have 1 to 120 species, up to 5 lots of each and up to 4 breaks to a lot, and use every decimal place that the inputs allow. A script prices the largest mix, of 10,000 species.

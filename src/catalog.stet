@@ -1,6 +1,7 @@
 // What the seed company sells: its species, their lots, and its fee.
 import json { Json }
 import time { Date }
+import unicode
 import ./prices { PriceList }
 import ./units { Portion, Price, SeedsPerGram, Weight }
 
@@ -8,24 +9,41 @@ import ./units { Portion, Price, SeedsPerGram, Weight }
 pub type Name = Text where is_printable(it), "can't be blank or hold control characters"
 
 fn is_printable(text: Str) -> Bool {
-  not text.is_blank() and not text.chars.any(char => char.is_unsafe_to_print())
+  not as_read(text).is_empty() and not text.chars.any(char => char.is_unsafe_to_print())
 }
 
+// Unicode counts this as a symbol, but it prints as a space.
+const braille_blank = '\u{2800}'
+
+// Returns what a person reads in a name. That leaves out invisible characters, stray spaces, and
+// whether an accented letter was typed as one character or two.
+fn as_read(name: Str) -> Text {
+  var visible = ""
+  for char in name.chars {
+    if unicode.is_default_ignorable(char) { continue }
+    visible.push_char(if char == braille_blank { ' ' } else { char })
+  }
+
+  unicode.nfc(unicode.words(visible).join(" "))
+}
+
+fn are_distinct(names: [Name]) -> Bool {
+  claim result == every later in 0..names.size {
+    every earlier in 0..later { as_read(names[earlier]) != as_read(names[later]) }
+  }
+
+  Set.of(names.map(name => as_read(name))).size == names.size
+}
+
+// If a species were listed twice, a request would see only some of its lots.
 pub data Catalog { blending_fee: Price, species: Map<Name, Species> }
+  where are_distinct(species.keys()), "a species is listed twice"
 
 pub Catalog is Json
 
 // A lot that's listed twice could be weighed by the better of two tests, and the bag come up short.
 pub data Species { seeds_per_gram: SeedsPerGram, increment_grams: Weight, lots: List<Lot> }
-  where has_distinct_ids(lots), "a lot is listed twice"
-
-fn has_distinct_ids(lots: [Lot]) -> Bool {
-  claim result == every later in 0..lots.size {
-    every earlier in 0..later { lots[earlier].id != lots[later].id }
-  }
-
-  Set.of(lots.map(lot => lot.id)).size == lots.size
-}
+  where are_distinct(lots.map(lot => lot.id)), "a lot is listed twice"
 
 pub data Lot { id: Name, analysis: Analysis, price: PriceList }
 

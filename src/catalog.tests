@@ -121,7 +121,7 @@ test "two lots or species are taken for one just when their names read the same"
 test "a lot that's listed twice is found wherever it is" {
   ids = [each("a", "b"), each("b", "c"), each("a", "c", "d"), each("a", "b", "c", "d", "e")]
   has_repeat = ids.any(id => ids.count(other => other == id) > 1)
-  expect has_distinct_ids(ids.map(id => samples.lot_of(id, 10))) == not has_repeat
+  expect are_distinct(ids.map(id => Name(id))) == not has_repeat
 }
 
 test "a lot that contradicts itself, or has a misspelled field, is refused" {
