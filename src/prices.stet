@@ -10,6 +10,12 @@ pub data PriceList { per_kg: Price, breaks: List<QuantityBreak> = [] }
   where never_rises(per_kg, breaks), "a quantity break can't raise the price"
 
 fn never_rises(base_rate: Price, breaks: [QuantityBreak]) -> Bool {
+  claim result == every tier in breaks {
+    tier.per_kg <= base_rate and every other in breaks {
+      if other.from_grams <= tier.from_grams { tier.per_kg <= other.per_kg }
+    }
+  }
+
   breaks.all(tier => {
     tier.per_kg <= base_rate
       and breaks.all(other => other.from_grams > tier.from_grams or tier.per_kg <= other.per_kg)
