@@ -89,7 +89,7 @@ Proved, of when a mix gets a price:
 - An ordinary order always gets a price, however many species it has. That's up to 1 km², 10,000 seeds to the m² and a fee of 1,000,000.00. Each species has a usable lot and an increment of up to 100 kg, and each of its usable lots has at least 100 live seeds in a kilogram and costs up to 50,000.00 for it. These aren't limits of the library, and src/ordinary.stet has the proof.
 - `quote`, `bill()` and `label.text()` never panic. Running out of memory isn't covered.
 
-It's also proved that the check for a species or a lot that's listed twice compares every pair of names, and that every break in a price list is the rate charged at its own weight.
+It's also proved that the check for a species or a lot that's listed twice compares every pair of names, and that a price list is accepted just when no break raises its price or contradicts another. So every break is the rate charged at its own weight.
 
 The proofs stop at the values in a quote. Only tested:
 
@@ -98,6 +98,6 @@ The proofs stop at the values in a quote. Only tested:
 - **Reading JSON,** which names are refused, and which two read the same.
 - **The command,** including how it finds today's date, and that it doesn't panic.
 
-Whole quotes and refusals are also compared with that model, which shares no code with the library or its claims. The drawn mixes have 1 to 120 species, up to 5 lots of each and up to 4 breaks to a lot, and use every decimal place that the inputs allow. A script prices the largest mix, of 10,000 species.
+Whole quotes and refusals are also compared with that model, which shares no code with the library or its claims. The drawn mixes have 1 to 120 species, up to 5 lots of each and up to 4 breaks to a lot, and use every decimal place that the inputs allow. Scripts price the largest mix, of 10,000 species, and a species with very many lots or breaks. Another adds the library to a new project, and runs the example above there.
 
 Checked at run time: the inputs' ranges and rules, such as that the shares add up to 100. JSON that breaks one is refused with the reason, and building such a record in code panics.

@@ -16,10 +16,22 @@ fn never_rises(base_rate: Price, breaks: [QuantityBreak]) -> Bool {
     }
   }
 
-  breaks.all(tier => {
-    tier.per_kg <= base_rate
-      and breaks.all(other => other.from_grams > tier.from_grams or tier.per_kg <= other.per_kg)
-  })
+  // Of two breaks at one weight the cheaper comes first, so a second rate there is a rise too.
+  ordered = breaks.sorted_by(tier => (tier.from_grams, tier.per_kg))
+  var rate = base_rate
+  for index, tier in ordered {
+    invariant rate == if index == 0 { base_rate } else { ordered[index - 1].per_kg }
+    invariant rate <= base_rate
+    invariant every done in 0..index { rate <= ordered[done].per_kg <= base_rate }
+    invariant every later in 0..index {
+      every earlier in 0..later { ordered[later].per_kg <= ordered[earlier].per_kg }
+    }
+
+    if tier.per_kg > rate { return false }
+    rate = tier.per_kg
+  }
+
+  true
 }
 
 // Returns the price per kilogram for this weight.
