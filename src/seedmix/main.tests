@@ -74,8 +74,21 @@ test "a wrong file or argument exits with 2" with scenarios {
 test "a misspelled field is refused, and doesn't cost the customer a break" with scenarios {
   with_tool(() => {
     write_file("catalog", catalog_json.replace("breaks", "brakes"))
-    reason = `"species.*.lots[1].price": line 16: the name at column 39 isn't allowed here`
+    path = `"species.Little bluestem.lots[1].price.brakes"`
+    reason = "{path}: line 16: the name at column 39 isn't allowed here"
     expect run_command("catalog request --date 2027-01-07") == failure(2, "catalog: {reason}")
+  })
+}
+
+test "a mistake in a file is traced to its species, even if the file is one line" with scenarios {
+  with_tool(() => {
+    write_file("twice", catalog_json.replace("\n", "").replace("BS-24", "BS-26"))
+    expect run_command("twice request")
+      == failure(2, `twice: "species.Black-eyed Susan": a lot is listed twice`)
+
+    write_file("none", request_json.replace("35", "0"))
+    expect run_command("catalog none")
+      == failure(2, `none: "mix.Black-eyed Susan": must be more than 0 and at most 100`)
   })
 }
 
