@@ -25,7 +25,10 @@ type InvalidInput { message: LogLine }
 
 fn load<T: Json + Owned>(file: cli.File) -> T {
   contents = io.read(file.path()) catch e { fail InvalidInput { message: "{e}" } }
-  json.decode_strict<T>(contents) catch e { fail InvalidInput { message: "{file}: {e}" } }
+  json.decode_strict<T>(contents) catch e {
+    // By default the error hides the names in its path, but a species' name isn't private.
+    fail InvalidInput { message: "{file}: {e.with_logged_path("{e.path}")}" }
+  }
 }
 
 fn local_date() -> Date {
