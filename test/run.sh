@@ -34,3 +34,12 @@ expect_text err 'no such file or folder'
 
 expect_exit 0 "$PROGRAM" --help
 expect_text out usage
+
+# Whatever the command was printing, it exits with 3 if that was lost.
+to_full_disk() { "$@" > /dev/full; }
+
+if [ -e /dev/full ]; then
+  expect_exit 3 to_full_disk "$PROGRAM" "$example/catalog.json" "$example/request.json" --date 2027-01-07
+  expect_exit 3 to_full_disk "$PROGRAM" --help
+  expect_text err 'output was lost'
+fi
