@@ -41,8 +41,18 @@ fn quote_for(options: Options) -> Quote {
   seedmix.quote(load<Catalog>(options.catalog), load<Request>(options.request), today)
 }
 
+// Returns the exit code.
+fn print(text: Str) -> u8 {
+  io.write_stdout(text) catch e { return io.report(3, "seedmix: output was lost: {e}") }
+  0
+}
+
 fn main() -> u8 {
-  options = cli.read<Options>("seedmix") catch e { return cli.report(e) }
+  options = cli.read<Options>("seedmix", prints_help: false) catch e {
+    if e.reason is not :help { return cli.report(e) }
+    return print(e.help.map(line => "{line}\n").join(""))
+  }
+
   quote = quote_for(options) catch e {
     return match e {
       Refusal(refusal) => io.report(1, "seedmix: {refusal}")
@@ -50,9 +60,5 @@ fn main() -> u8 {
     }
   }
 
-  io.write_stdout("{quote.bill()}\n{quote.label.text()}") catch e {
-    return io.report(3, "seedmix: output was lost: {e}")
-  }
-
-  0
+  print("{quote.bill()}\n{quote.label.text()}")
 }
