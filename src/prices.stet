@@ -21,7 +21,6 @@ fn never_rises(base_rate: Price, breaks: [QuantityBreak]) -> Bool {
   var rate = base_rate
   for index, tier in ordered {
     invariant rate == if index == 0 { base_rate } else { ordered[index - 1].per_kg }
-    invariant rate <= base_rate
     invariant every done in 0..index { rate <= ordered[done].per_kg <= base_rate }
     invariant every later in 0..index {
       every earlier in 0..later { ordered[later].per_kg <= ordered[earlier].per_kg }
