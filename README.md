@@ -100,4 +100,4 @@ The proofs stop at the values in a quote. Only tested:
 
 Whole quotes and refusals are also compared with that model, which shares no code with the library or its claims. The drawn mixes have 1 to 120 species, up to 5 lots of each and up to 4 breaks to a lot, and use every decimal place that the inputs allow. Scripts price the largest mix, of 10,000 species, and a species with very many lots or breaks. Another adds the library to a new project, and runs the example above there.
 
-Checked at run time: the inputs' ranges and rules, such as that the shares add up to 100. JSON that breaks one is refused with the reason, and building such a record in code panics.
+Checked at run time: the inputs' ranges and rules, such as that the shares add up to 100. JSON that breaks one is refused with the reason, and building such a record in code panics. Each edit of a record checks it again, so fill a large Map or List first, and then put it in the catalog.

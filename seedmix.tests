@@ -22,6 +22,13 @@ test "the example meadow" {
   expect priced.label.sell_by() == date("2027-07-31")
 }
 
+test "a weight isn't raised to a break, even where the bag would cost less" {
+  under = Request { ..example_request(), square_meters: 528 }
+  expect quote(example_catalog(), under, samples.today).price == 112
+  expect quote(example_catalog(), Request { ..under, square_meters: 533 }, samples.today).price
+    == 104.84
+}
+
 test "a species that the catalog doesn't have is named" {
   request = Request { ..example_request(), mix: Map.of_pairs([("Kudzu", 100)]) }
   expect quote(example_catalog(), request, samples.today) fails :unknown_species("Kudzu")

@@ -36,6 +36,12 @@ test "a dead lot, or one whose cost is too large to hold, doesn't stop the sale"
   expect chosen([useless, lot_of("good", 100)], seeds: 1_000_000) == "good"
 }
 
+test "a lot is never too poor to win, until its weight is too large to hold" {
+  lots = [lot_of("good", 100), lot_of("poor", 0, germination: 0.01)]
+  expect chosen(lots) == "poor"
+  expect chosen(lots, seeds: 100_000_000_000_000) == "good"
+}
+
 test "a tie goes to the test that expires first, and then to the first listed" {
   expect chosen([lot_of("a", 10), lot_of("b", 10, valid_through: "2027-02-01")]) == "b"
   expect chosen([lot_of("b", 10), lot_of("a", 10)]) == "b"
