@@ -89,7 +89,7 @@ Proved, of when a mix gets a price:
 - An ordinary order always gets a price, however many species it has. That's up to 1 km², 10,000 seeds to the m² and a fee of 1,000,000.00. Each species has a usable lot and an increment of up to 100 kg, and each of its usable lots has at least 100 live seeds in a kilogram and costs up to 50,000.00 for it. These aren't limits of the library, and src/ordinary.stet has the proof.
 - `quote`, `bill()` and `label.text()` never panic. Running out of memory isn't covered.
 
-It's also proved that the check for a species or a lot that's listed twice compares every pair of names, and that a price list is accepted just when no break raises its price or contradicts another. So every break is the rate charged at its own weight.
+It's also proved that the check for a species or a lot that's listed twice compares every pair of names, and that the check on a price list passes just when no break raises the price or contradicts another. So every break is the rate charged at its own weight.
 
 The proofs stop at the values in a quote. Only tested:
 
