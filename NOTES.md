@@ -1,29 +1,30 @@
 # Notes
 
 ## Open questions
-SPEC.md is silent on these. Each has the answer that the program gives today.
-
-- **Is a proportion by seed count or by weight?** By count of live seeds, since the spec corrects for seed size.
-- **Should a weight be raised to reach a quantity break?** It isn't, since that would change the meadow's proportions. So a bag just under a break can cost more than a slightly larger one: the example mix costs 112.00 for 528 m², and 104.84 for 533 m². The alternative is to sell the break's weight whenever that's cheaper.
-- **How long does a germination test last?** That differs by country and crop, so each test carries its own last valid day.
-- **Can a lot run out?** The spec gives no stock levels, so a listed lot is taken to have enough. Each species comes from one lot.
-- **Is any lot too poor to sell?** Only one with no live seed. A lot with 1% germination wins if it's cheap enough, at 100 times the weight, and a purity that's typed as 0.85 for 85% is taken for 0.85%. The alternative is a least purity and germination.
-- **May rounding up change a small meadow's proportions?** It may, by any amount. For 1 m², the example's 5 g step supplies 874 live bluestem seeds where 240 were asked for. The alternative is a least order.
-- **What if the cheapest lot would weigh more than 64 bits of milligrams hold,** which is 9 billion tonnes? It's passed over for a dearer one, which is the one exception to rule 4. The alternative is to refuse the mix.
+None.
 
 ## Rules that must always hold
-1. I get at least the live seed that I asked for, of every species.
-2. Each species is an amount that the scale can weigh, and I'm not sold one step more than I need.
+1. A species' lots together supply at least the live seed that I asked for.
+2. Each lot's weight is an amount that the scale can weigh, and no increment of any could be left out.
 3. I'm never sent seed whose germination test has expired.
-4. No other lot with a current test would have supplied my seed for less.
+4. No species costs more than it would from any single lot with a current test and enough stock. The one exception is a lot that would weigh more than 64 bits of milligrams hold, which is 9 billion tonnes, and is passed over.
 5. The ingredient weights on my label add up to the bag's net weight exactly.
-6. I pay for the seed in the bag, with every quantity break that it reaches, and one blending fee. Nothing else.
-7. If every species that I ask for can be supplied, I get a price, unless the order is too large for 64 bits.
+6. I pay for each lot in the bag, with every quantity break that its own weight reaches, and one blending fee. Nothing else.
+7. If current lots hold enough sellable seed of every species that I ask for, I get a price, unless the order is too large for 64 bits.
 8. The costs and the fee on my bill add up to its price, and my label describes my meadow and my bag.
+9. No bag holds more of a lot than is in stock.
+10. After a sale, each stocked lot's remainder plus its weight on the label is exactly what it had. Every other value in the catalog is kept, and so is the order of species and lots.
+11. A quote changes nothing, and nor does a sale that's refused or can't be saved. A sale is saved before it's printed, and simultaneous sales act as if one came after the other.
 
 ## Other rules
+- A weight isn't raised to reach a quantity break. So a bag just under a break can cost more than a slightly larger one: the example mix costs 112.00 for 528 m², and 104.84 for 533 m².
+- No lot with any live seed is too poor to sell. One with 1% germination wins if it's cheap enough, and a purity that's typed as 0.85 is taken for 0.85%.
+- Rounding up may change a small meadow's proportions by any amount, and there's no least order.
 - A species' live seeds are rounded up to a whole seed before they're turned into a weight. The bill shows that count, and the bag may hold more.
-- Of two lots that cost the same, the one whose test expires first is chosen, and then the one listed first.
+- Of two lots that cost the same, the one whose test expires first is chosen, and then the one listed first. Short lots with the same price per live seed are ranked in that way too.
+- A lot that's emptied and then wholly put back has no row on the bill or the label.
+- A lot's stock is lowered only by its weight on the label, so a remainder of less than one increment stays in the catalog.
+- A `stock_grams` of null is refused, and isn't taken for a lot that never runs out.
 - A lot whose test is dated after the day of the sale isn't chosen, nor is one with no live seed.
 - The blending fee is charged on every bag, even one of a single species.
 - Species are matched by their exact names, and are printed in the request's order.
