@@ -4,6 +4,7 @@ import time { Date }
 import unicode
 import ./prices { PriceList }
 import ./units { Portion, Price, SeedsPerGram, Weight }
+import ./weighing { LivePart }
 
 // Names are printed on the label, so they have to be visible there.
 pub type Name = Text where is_printable(it), "can't be blank or hold control characters"
@@ -57,3 +58,5 @@ pub fn Analysis.is_current(self, today: Date) -> Bool { @tested_on <= today <= @
 pub fn Lot.is_usable(self, today: Date) -> Bool {
   @analysis.is_current(today) and @analysis.purity > 0 and @analysis.germination > 0
 }
+
+internal fn Lot.live_part(self) -> LivePart { @analysis.purity.units * @analysis.germination.units }

@@ -3,22 +3,24 @@ import time { Date }
 import ./catalog { Lot, Species }
 import ./prices { cents_for }
 import ./units { Price, SeedCount, Weight }
-import ./weighing { Bulk, is_just_enough }
+import ./weighing { live_weight_of, supplies, weight_for }
 
 // What it takes to supply some live seed from one lot. `per_kg` is the rate after any breaks.
 pub data Offer { lot: Lot, weight: Weight, per_kg: Price, cost: Price }
 
+// The live weight in this much of the lot.
+pub spec fn live_in(lot: Lot, milligrams: Int) -> Int {
+  milligrams * (lot.analysis.purity.units * lot.analysis.germination.units)
+}
+
 // Whether this is the weight to sell of this lot today: its test is current, and the weight is the
 // least weighable one that holds the seeds.
 pub spec fn fills(species: Species, lot: Lot, weight: Weight, seeds: Int, today: Date) -> Bool {
-  bulk = Bulk {
-    seeds_per_gram: species.seeds_per_gram,
-    purity: lot.analysis.purity,
-    germination: lot.analysis.germination,
-  }
-
+  step = species.increment_grams.units
   lot.analysis.tested_on <= today <= lot.analysis.valid_through
-    and is_just_enough(bulk, weight, seeds, species.increment_grams)
+    and weight.units % step == 0
+    and supplies(live_in(lot, weight.units), species.seeds_per_gram, seeds)
+    and not supplies(live_in(lot, weight.units - step), species.seeds_per_gram, seeds)
 }
 
 // Whether the offer fills the need from one of the species' lots, at that lot's price.
@@ -55,13 +57,8 @@ pub spec fn wins_ties(offer: Offer, species: Species, seeds: Int, today: Date) -
 
 fn offer_from(species: Species, lot: Lot, seeds: SeedCount, today: Date) -> Offer? {
   if not lot.is_usable(today) { return none }
-  bulk = Bulk {
-    seeds_per_gram: species.seeds_per_gram,
-    purity: lot.analysis.purity,
-    germination: lot.analysis.germination,
-  }
-
-  weight = try bulk.weight_for(seeds, species.increment_grams)
+  wanted = live_weight_of(seeds, species.seeds_per_gram)
+  weight = try weight_for(wanted, lot.live_part(), species.increment_grams)
   Offer { lot, weight, per_kg: lot.price.rate_for(weight), cost: try lot.price.cost_of(weight) }
 }
 

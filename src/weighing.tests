@@ -1,3 +1,11 @@
+import ./units { Portion }
+
+data Bulk { seeds_per_gram: SeedsPerGram, purity: Portion, germination: Portion }
+
+fn Bulk.weight_for(self, seeds: SeedCount, increment: Weight) -> Weight? {
+  weight_for(live_weight_of(seeds, @seeds_per_gram), @purity.units * @germination.units, increment)
+}
+
 const perfect = Bulk { seeds_per_gram: 100, purity: 100, germination: 100 }
 
 test "poorer seed takes more weight" {
