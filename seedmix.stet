@@ -40,8 +40,9 @@ pub type Price = units.Price
 pub type SquareMeters = units.SquareMeters
 pub type Area = units.Area
 
-// One species of the mix: the live seeds that were asked for, and how they're supplied.
-pub data Line { species: Name, live_seeds: SeedCount, offer: Offer }
+// One species of the mix: the live seeds that were asked for, and how they're supplied. There's an
+// offer for each lot that's used, in the catalog's order, and `cost` is their total.
+pub data Line { species: Name, live_seeds: SeedCount, offers: List<Offer>, cost: Price }
 
 pub type Quote {
   pub readonly lines: List<Line>,
@@ -49,26 +50,30 @@ pub type Quote {
   pub readonly price: Money,
   pub readonly label: Label,
 }
-  claim @price.units == @lines.sum(line => line.offer.cost.units) + @blending_fee.units
+  claim @price.units == @lines.sum(line => line.cost.units) + @blending_fee.units
+  claim every line in @lines {
+    line.cost.units == line.offers.sum(offer => offer.cost.units)
+  }
 
   // The label lists just what's charged for.
-  claim @label.ingredients.size == @lines.size
-  claim every index, line in @lines { describes(@label.ingredients[index], line) }
+  claim @label.ingredients == @lines.flat_map(line => charged_for(line))
 
-spec fn describes(item: Ingredient, line: Line) -> Bool {
-  item.species == line.species
-    and item.lot == line.offer.lot.id
-    and item.analysis == line.offer.lot.analysis
-    and item.weight == line.offer.weight
+spec fn charged_for(line: Line) -> List<Ingredient> {
+  line.offers.map(offer => Ingredient {
+    species: line.species,
+    lot: offer.lot.id,
+    analysis: offer.lot.analysis,
+    weight: offer.weight,
+  })
 }
 
-fn Line.ingredient(self) -> Ingredient {
-  Ingredient {
+fn Line.ingredients(self) -> List<Ingredient> {
+  @offers.map(offer => Ingredient {
     species: @species,
-    lot: @offer.lot.id,
-    analysis: @offer.lot.analysis,
-    weight: @offer.weight,
-  }
+    lot: offer.lot.id,
+    analysis: offer.lot.analysis,
+    weight: offer.weight,
+  })
 }
 
 pub type Refusal = unknown_species(Name) | no_usable_lot(Name) | too_large
@@ -93,9 +98,11 @@ internal spec fn is_best(
 ) -> Bool {
   species = catalog.species.get(line.species) else return false
   is_asked_for(request, share, line.live_seeds)
-    and is_sound(line.offer, species, line.live_seeds, today)
-    and costs_at_least(line.offer.cost.units, species, line.live_seeds, today)
-    and wins_ties(line.offer, species, line.live_seeds, today)
+    and line.offers is [offer]
+    and line.cost == offer.cost
+    and is_sound(offer, species, line.live_seeds, today)
+    and costs_at_least(offer.cost.units, species, line.live_seeds, today)
+    and wins_ties(offer, species, line.live_seeds, today)
 }
 
 // Whether there's a line for each requested species, in the request's order, and each is the best.
@@ -137,8 +144,8 @@ internal spec fn is_share_too_large(
 
 // Whether the price or the net weight of these lines doesn't fit in 64 bits.
 internal spec fn is_bag_too_large(lines: [Line], catalog: Catalog) -> Bool {
-  lines.sum(line => line.offer.cost.units) + catalog.blending_fee.units > Int.max_value()
-    or lines.sum(line => line.offer.weight.units) > Int.max_value()
+  lines.sum(line => line.cost.units) + catalog.blending_fee.units > Int.max_value()
+    or lines.sum(line => line.offers.sum(offer => offer.weight.units)) > Int.max_value()
 }
 
 // Whether a species that has a usable lot is too large by itself, or all of them are together.
@@ -174,7 +181,7 @@ fn line_for(name: Name, share: Share, catalog: Catalog, request: Request, today:
   if not species.lots.any(lot => lot.is_usable(today)) { fail Refusal.no_usable_lot(name) }
   live_seeds = request.seeds_for(share) else fail Refusal.too_large
   offer = offers.cheapest(species, live_seeds, today) else fail Refusal.too_large
-  Line { species: name, live_seeds, offer }
+  Line { species: name, live_seeds, offers: [offer], cost: offer.cost }
 }
 
 // Prices the mix for a sale on `today`. If any species can't be supplied, it fails with a Refusal
@@ -187,7 +194,9 @@ pub fn quote(catalog: Catalog, request: Request, today: Date) -> Quote fails Ref
 
   // Nobody is sent expired seed, and the seed never takes anything off the bill.
   claim if succeeds {
-    every line in result.lines { today <= line.offer.lot.analysis.valid_through }
+    every line in result.lines {
+      every offer in line.offers { today <= offer.lot.analysis.valid_through }
+    }
   }
 
   claim if succeeds { result.price >= catalog.blending_fee }
@@ -203,28 +212,24 @@ pub fn quote(catalog: Catalog, request: Request, today: Date) -> Quote fails Ref
   claim if fails :too_large { is_too_large(catalog, request, today) }
 
   lines = request.mix.keys().map(name => line_for(name, request.mix[name], catalog, request, today))
-  proof sum_bounds(lines, line => line.offer.cost.units, 0, Int.max_value())
-  cents = lines.sum(line => i128(line.offer.cost.units)) + catalog.blending_fee.units
+  proof sum_bounds(lines, line => line.cost.units, 0, Int.max_value())
+  cents = lines.sum(line => i128(line.cost.units)) + catalog.blending_fee.units
   price = Money.units(Int.of(cents) else fail Refusal.too_large)
-  label = Label.of(request.square_meters, lines.map(line => line.ingredient()))
+  label = Label.of(request.square_meters, lines.flat_map(line => line.ingredients()))
     else fail Refusal.too_large
   Quote { lines, blending_fee: catalog.blending_fee, price, label }
 }
 
-// Itemizes the price.
+// Itemizes the price, with a row for each lot.
 pub fn Quote.bill(self) -> Text {
   claim never panics
 
   var rows: List<List<Text>> = [["Species", "Live seeds", "Weight", "Per kg", "Cost"]]
   for line in @lines {
-    offer = line.offer
-    rows.push([
-      line.species,
-      "{line.live_seeds}",
-      "{offer.weight} g",
-      "{offer.per_kg}",
-      "{offer.cost}",
-    ])
+    for index, offer in line.offers {
+      live_seeds: Text = if index == 0 { "{line.live_seeds}" } else { "" }
+      rows.push([line.species, live_seeds, "{offer.weight} g", "{offer.per_kg}", "{offer.cost}"])
+    }
   }
 
   rows.push(["Blending fee", "", "", "", "{@blending_fee}"])

@@ -9,14 +9,20 @@ const request_json: Str = embed "example/request.json"
 fn example_catalog() -> Catalog { json.decode_strict<Catalog>(catalog_json) }
 fn example_request() -> Request { json.decode_strict<Request>(request_json) }
 
+// Returns the lot, the weight and the cost of each row.
+fn rows_of(priced: Quote) -> List<Text> {
+  priced.lines
+    .flat_map(line => line.offers)
+    .map(offer => "{offer.lot.id} {offer.weight} {offer.cost}")
+}
+
 // These were worked out by hand:
 //   120,000 / (530 × 0.85 × 0.80)    = 332.96 g, so 335 g at 59.00 = 19.765
 //   70,000 / (3250 × 0.985 × 0.88)   = 24.85 g, so 24.9 g at 90.00 = 2.241
 //   10,000 / (150 × 0.9625 × 0.74)   = 93.60 g, so 94 g at 820.00 = 77.08
 test "the example meadow" {
   priced = quote(example_catalog(), example_request(), samples.today)
-  expect priced.lines.map(line => "{line.offer.lot.id} {line.offer.weight} {line.offer.cost}")
-    == ["LB-26 335.000 19.77", "BS-26 24.900 2.24", "BM-26 94.000 77.08"]
+  expect rows_of(priced) == ["LB-26 335.000 19.77", "BS-26 24.900 2.24", "BM-26 94.000 77.08"]
   expect priced.price == 106.59
   expect priced.label.net_weight == 453.9
   expect priced.label.sell_by() == date("2027-07-31")

@@ -81,8 +81,8 @@ fn expect_clerks_answer(order: Order) {
   expect quote.label.net_weight.units == bag.milligrams
   expect quote.label.ingredients.map(item => "{item.species} {item.lot} {item.weight.units}")
     == bag.picks.map(pick => "{pick.plant.name} L-{pick.sack} {pick.milligrams}")
-  expect quote.lines.map(
-    line => "{line.live_seeds} {line.offer.per_kg.units} {line.offer.cost.units}"
+  expect quote.lines.flat_map(
+    line => line.offers.map(offer => "{line.live_seeds} {offer.per_kg.units} {offer.cost.units}")
   ) == bag.picks.map(pick => "{pick.seeds} {pick.cents_per_kg} {pick.cents}")
 }
 

@@ -102,14 +102,14 @@ proof fn bag_fits(lines: [Line], catalog: Catalog, request: Request, today: Date
   prove lines.size <= 10_000
 
   prove every line in lines {
-    line.offer.weight.units <= most_milligrams and line.offer.cost.units <= most_cents
+    line.offers[0].weight.units <= most_milligrams and line.cost.units <= most_cents
   } by {
     if request.mix.get(line.species) is some(share)
         and catalog.species.get(line.species) is some(species) {
-      offer_fits(species, line.offer.lot, line.offer.weight, line.live_seeds, today)
+      offer_fits(species, line.offers[0].lot, line.offers[0].weight, line.live_seeds, today)
     }
   }
 
-  sum_bounds(lines, line => line.offer.weight.units, 0, most_milligrams)
-  sum_bounds(lines, line => line.offer.cost.units, 0, most_cents)
+  sum_bounds(lines, line => line.offers[0].weight.units, 0, most_milligrams)
+  sum_bounds(lines, line => line.cost.units, 0, most_cents)
 }
