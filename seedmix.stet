@@ -9,6 +9,7 @@ import ./src/label
 import ./src/offers { costs_at_least, is_sound, wins_ties }
 import ./src/prices
 import ./src/request { is_asked_for }
+import ./src/stock { falls_short, has_enough }
 import ./src/units
 
 // What a caller passes in.
@@ -30,6 +31,7 @@ pub type Ingredient = label.Ingredient
 // The quantities in both.
 pub type Grams = units.Grams
 pub type Weight = units.Weight
+pub type Stock = units.Stock
 pub type Percent = units.Percent
 pub type Portion = units.Portion
 pub type PerGram = units.PerGram
@@ -76,13 +78,19 @@ fn Line.ingredients(self) -> List<Ingredient> {
   })
 }
 
-pub type Refusal = unknown_species(Name) | no_usable_lot(Name) | too_large
+pub type Refusal =
+  | unknown_species(Name)
+  | no_usable_lot(Name)
+  | not_enough(species: Name, wanted: SeedCount, on_hand: Int)  // These count live seeds.
+  | too_large
 
 pub Refusal is Shown {
   fn text(self) -> LogLine {
     match self {
       :unknown_species(name) => "{name} isn't in the catalog"
       :no_usable_lot(name) => "no lot of {name} has a current test and can supply the live seed"
+      :not_enough(name, wanted, on_hand) =>
+        "not enough {name} in stock: {wanted} live seeds wanted, {on_hand} on hand"
       :too_large => "the mix is too large to count, weigh or price"
     }
   }
@@ -171,6 +179,14 @@ fn line_for(name: Name, share: Share, catalog: Catalog, request: Request, today:
     named == name and catalog.species.get(name) is some(species) and is_unavailable(species, today)
   }
 
+  claim if fails :not_enough(named, wanted, on_hand) {
+    named == name
+      and is_asked_for(request, share, wanted)
+      and catalog.species.get(name) is some(species)
+      and not is_unavailable(species, today)
+      and falls_short(species, wanted, on_hand, today)
+  }
+
   claim if fails :too_large {
     catalog.species.get(name) is some(species)
       and not is_unavailable(species, today)
@@ -180,6 +196,10 @@ fn line_for(name: Name, share: Share, catalog: Catalog, request: Request, today:
   species = catalog.species.get(name) else fail Refusal.unknown_species(name)
   if not species.lots.any(lot => lot.is_usable(today)) { fail Refusal.no_usable_lot(name) }
   live_seeds = request.seeds_for(share) else fail Refusal.too_large
+  if stock.too_few_on_hand(species, live_seeds, today) is some(on_hand) {
+    fail Refusal.not_enough(name, live_seeds, on_hand)
+  }
+
   offer = offers.cheapest(species, live_seeds, today) else fail Refusal.too_large
   Line { species: name, live_seeds, offers: [offer], cost: offer.cost }
 }
@@ -207,6 +227,14 @@ pub fn quote(catalog: Catalog, request: Request, today: Date) -> Quote fails Ref
     request.mix.has(name)
       and catalog.species.get(name) is some(species)
       and is_unavailable(species, today)
+  }
+
+  claim if fails :not_enough(name, wanted, on_hand) {
+    request.mix.get(name) is some(share)
+      and is_asked_for(request, share, wanted)
+      and catalog.species.get(name) is some(species)
+      and not is_unavailable(species, today)
+      and falls_short(species, wanted, on_hand, today)
   }
 
   claim if fails :too_large { is_too_large(catalog, request, today) }

@@ -1,6 +1,6 @@
 import json
 import ./src/catalog { Lot }
-import ./src/samples { date, lot_of, species_of }
+import ./src/samples { date, example_with, lot_of, species_of }
 import ./src/units { Grams, Percent, Weight }
 
 const catalog_json: Str = embed "example/catalog.json"
@@ -43,6 +43,36 @@ test "a species that the catalog doesn't have is named" {
 test "the whole mix is refused once one species' last test has expired" {
   expect quote(example_catalog(), example_request(), date("2027-07-31")).price == 106.59
   expect quote(example_catalog(), example_request(), date("2027-08-01")) fails :no_usable_lot(
+    "Black-eyed Susan"
+  )
+}
+
+fn quote_with(stocks: [(Str, Str)]) -> Quote {
+  quote(json.decode_strict<Catalog>(example_with(stocks)), example_request(), samples.today)
+}
+
+test "a species with too little stock is refused, with the seeds wanted and on hand" {
+  expect quote_with([("LB-26", "203"), ("LB-25", "100")]) fails :not_enough(
+    "Little bluestem",
+    120_000,
+    89_570,
+  )
+  expect quote_with([("BS-24", "1000"), ("BS-26", "0")]) fails :not_enough(
+    "Black-eyed Susan",
+    70_000,
+    0,
+  )
+}
+
+test "a refusal is about the first species with a problem, whichever kind it is" {
+  catalog = json.decode_strict<Catalog>(example_with([("BM-26", "0")]))
+  mix = Map<Name, Share>.of_pairs([("Butterfly milkweed", 50), ("Kudzu", 50)])
+  expect quote(catalog, Request { ..example_request(), mix }, samples.today) fails :not_enough(
+    "Butterfly milkweed",
+    100_000,
+    0,
+  )
+  expect quote(catalog, example_request(), date("2027-08-01")) fails :no_usable_lot(
     "Black-eyed Susan"
   )
 }

@@ -3,7 +3,7 @@ import json { Json }
 import time { Date }
 import unicode
 import ./prices { PriceList }
-import ./units { Portion, Price, SeedsPerGram, Weight }
+import ./units { Portion, Price, SeedsPerGram, Stock, Weight }
 import ./weighing { LivePart }
 
 // Names are printed on the label, so they have to be visible there.
@@ -46,7 +46,11 @@ pub Catalog is Json
 pub data Species { seeds_per_gram: SeedsPerGram, increment_grams: Weight, lots: List<Lot> }
   where are_distinct(lots.map(lot => lot.id)), "a lot is listed twice"
 
-pub data Lot { id: Name, analysis: Analysis, price: PriceList }
+// A lot without `stock_grams` never runs out.
+pub data Lot { id: Name, analysis: Analysis, price: PriceList, stock_grams: Stock? = none }
+
+// A null is more likely to mean "not counted yet" than "never runs out", so it's refused.
+pub Lot is Json { null_is_none = false }
 
 // The results of a lot's purity and germination test.
 pub data Analysis { purity: Portion, germination: Portion, tested_on: Date, valid_through: Date }

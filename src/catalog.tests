@@ -35,6 +35,14 @@ test "a number is refused if it's out of range, or would have to be rounded" {
   expect refusal(each("530", "0.5"), "0").ends_with("must be more than 0")
 }
 
+test "stock is 0 or more, to three decimal places" {
+  expect refusal(`"id"`, `"stock_grams": ` + each("0", "0.001", "1000") + `, "id"`) == "accepted"
+  expect refusal(`"id"`, `"stock_grams": -1, "id"`).ends_with("must be at least 0")
+  expect refusal(`"id"`, `"stock_grams": 1.0001, "id"`)
+    .ends_with("must have at most 3 digits after the point")
+  expect refusal(`"id"`, `"stock_grams": null, "id"`).ends_with("is null")
+}
+
 test "a name has to be printable, and listed once" {
   expect refusal(each("LB-25", "Little bluestem"), each(" ", `a\nb`))
     .ends_with("can't be blank or hold control characters")

@@ -2,16 +2,12 @@
 import time { Date }
 import ./catalog { Lot, Species }
 import ./prices { cents_for }
+import ./stock { live_in }
 import ./units { Price, SeedCount, Weight }
 import ./weighing { live_weight_of, supplies, weight_for }
 
 // What it takes to supply some live seed from one lot. `per_kg` is the rate after any breaks.
 pub data Offer { lot: Lot, weight: Weight, per_kg: Price, cost: Price }
-
-// The live weight in this much of the lot.
-pub spec fn live_in(lot: Lot, milligrams: Int) -> Int {
-  milligrams * (lot.analysis.purity.units * lot.analysis.germination.units)
-}
 
 // Whether this is the weight to sell of this lot today: its test is current, and the weight is the
 // least weighable one that holds the seeds.

@@ -8,6 +8,7 @@ import ../seedmix {
   Line, is_bag_too_large, is_best_mix, is_share_too_large, is_too_large, is_unavailable, quote,
 }
 import ./request { Request, Share, is_asked_for }
+import ./stock { can_be_sold }
 import ./units { Grams, SeedCount, Weight }
 
 pub proof fn ordinary_order_is_priced(catalog: Catalog, request: Request, today: Date) {
@@ -49,12 +50,6 @@ spec fn is_ordinary_species(species: Species, today: Date) -> Bool {
   is_in_stock and species.increment_grams <= 100_000 and every lot in species.lots {
     if can_be_sold(lot, today) { is_ordinary_lot(species, lot) }
   }
-}
-
-spec fn can_be_sold(lot: Lot, today: Date) -> Bool {
-  lot.analysis.tested_on <= today <= lot.analysis.valid_through
-    and lot.analysis.purity > 0
-    and lot.analysis.germination > 0
 }
 
 spec fn is_ordinary_lot(species: Species, lot: Lot) -> Bool {

@@ -2,7 +2,7 @@
 import time { Date }
 import ./catalog { Analysis, Lot, Species }
 import ./prices { PriceList }
-import ./units { Portion, Price }
+import ./units { Portion, Price, Stock }
 
 pub fn date(text: Str) -> Date { Date.read(text) else panic("that's a date") }
 
@@ -26,7 +26,21 @@ pub fn lot_of(
   Lot { id, analysis, price: PriceList { per_kg } }
 }
 
+pub fn stocked(lot: Lot, grams: Stock) -> Lot { Lot { ..lot, stock_grams: grams } }
+
 // A species with 100 seeds to the gram, which is weighed in whole grams.
 pub fn species_of(lots: [Lot]) -> Species {
   Species { seeds_per_gram: 100, increment_grams: 1, lots }
+}
+
+const example_json: Str = embed "../example/catalog.json"
+
+// Returns the example catalog's JSON, with these grams in stock of the lots that are named.
+pub fn example_with(stocks: [(Str, Str)]) -> Text {
+  var text = Text(example_json)
+  for (id, grams) in stocks {
+    text = text.replace("\"{id}\",", "\"{id}\", \"stock_grams\": {grams},")
+  }
+
+  text
 }

@@ -3,6 +3,7 @@
 
 pub type Grams = Decimal(3)
 pub type Weight = Grams where it > 0
+pub type Stock = Grams where it >= 0
 
 pub type Percent = Decimal(2)
 pub type Portion = Percent where 0 <= it <= 100

@@ -25,6 +25,11 @@ pub fn live_weight_of(seeds: SeedCount, seeds_per_gram: SeedsPerGram) -> LiveWei
   (i128(seeds) * units_per_seed).div_round(seeds_per_gram.units, :ceiling) else never
 }
 
+// Returns the whole seeds in a live weight, or none if that's too many to count.
+pub fn seeds_in(live: LiveWeight, seeds_per_gram: SeedsPerGram) -> Int? {
+  Int.of(try live.mul_div(seeds_per_gram.units, units_per_seed, :floor))
+}
+
 // Whether the weight can be weighed and is enough, and one step less wouldn't be.
 pub spec fn is_just_enough(weight: Weight, part: Int, wanted: Int, increment: Weight) -> Bool {
   weight.units % increment.units == 0

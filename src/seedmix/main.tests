@@ -2,7 +2,7 @@
 import tasks
 import server/scenarios { CommandResult, run_command, start_command, write_file }
 import ../orders { MixSize, draw_order }
-import ../samples
+import ../samples { example_with }
 
 const catalog_json: Str = embed "../../example/catalog.json"
 const request_json: Str = embed "../../example/request.json"
@@ -56,6 +56,19 @@ test "a refused mix exits with 1, and prints no price" with scenarios {
     write_file("dense", request_json.replace("400", "{Int.max_value()}"))
     expect run_command("catalog dense --date 2027-01-07")
       == failure(1, "the mix is too large to count, weigh or price")
+  })
+}
+
+test "too little stock exits with 1, and a wrong stock figure with 2" with scenarios {
+  with_tool(() => {
+    write_file("catalog", example_with([("LB-26", "203"), ("LB-25", "100")]))
+    expect run_command("catalog request --date 2027-01-07") == failure(
+      1,
+      `not enough "Little bluestem" in stock: 120000 live seeds wanted, 89570 on hand`,
+    )
+
+    write_file("catalog", example_with([("LB-26", each("-1", "1.0001"))]))
+    expect run_command("catalog request --date 2027-01-07").exit_code == 2
   })
 }
 
