@@ -6,7 +6,8 @@ import time { Date }
 import unicode
 import ./src/catalog
 import ./src/label
-import ./src/offers { costs_at_least, is_sound, wins_ties }
+import ./src/offers
+import ./src/plans { is_good_fill, is_too_large_to_fill }
 import ./src/prices
 import ./src/request { is_asked_for }
 import ./src/stock { falls_short, has_enough }
@@ -96,7 +97,7 @@ pub Refusal is Shown {
   }
 }
 
-// Whether the line supplies this share of the request, from its species' cheapest current lot.
+// Whether the line supplies this share of the request, for no more than any single lot would.
 internal spec fn is_best(
   line: Line,
   share: Share,
@@ -106,11 +107,7 @@ internal spec fn is_best(
 ) -> Bool {
   species = catalog.species.get(line.species) else return false
   is_asked_for(request, share, line.live_seeds)
-    and line.offers is [offer]
-    and line.cost == offer.cost
-    and is_sound(offer, species, line.live_seeds, today)
-    and costs_at_least(offer.cost.units, species, line.live_seeds, today)
-    and wins_ties(offer, species, line.live_seeds, today)
+    and is_good_fill(line.offers, line.cost.units, species, line.live_seeds, today)
 }
 
 // Whether there's a line for each requested species, in the request's order, and each is the best.
@@ -135,8 +132,8 @@ internal spec fn is_unavailable(species: Species, today: Date) -> Bool {
   }
 }
 
-// Whether this share's seeds don't fit in 64 bits, or no lot can supply them at a weight and a cost
-// that do.
+// Whether this share's seeds don't fit in 64 bits, or they're in stock and their weight or cost
+// doesn't.
 internal spec fn is_share_too_large(
   species: Species,
   share: Share,
@@ -145,7 +142,7 @@ internal spec fn is_share_too_large(
 ) -> Bool {
   every seeds: SeedCount {
     if is_asked_for(request, share, seeds) {
-      costs_at_least(Int.max_value() + 1, species, seeds, today)
+      has_enough(species, seeds, today) and is_too_large_to_fill(species, seeds, today)
     }
   }
 }
@@ -200,8 +197,8 @@ fn line_for(name: Name, share: Share, catalog: Catalog, request: Request, today:
     fail Refusal.not_enough(name, live_seeds, on_hand)
   }
 
-  offer = offers.cheapest(species, live_seeds, today) else fail Refusal.too_large
-  Line { species: name, live_seeds, offers: [offer], cost: offer.cost }
+  (used, cost) = plans.fill(species, live_seeds, today) else fail Refusal.too_large
+  Line { species: name, live_seeds, offers: used, cost }
 }
 
 // Prices the mix for a sale on `today`. If any species can't be supplied, it fails with a Refusal

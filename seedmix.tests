@@ -51,6 +51,50 @@ fn quote_with(stocks: [(Str, Str)]) -> Quote {
   quote(json.decode_strict<Catalog>(example_with(stocks)), example_request(), samples.today)
 }
 
+test "stock that's just enough changes nothing" {
+  priced = quote_with([("LB-26", "335")])
+  unlimited = quote_with([])
+  expect (priced.bill(), priced.label.text()) == (unlimited.bill(), unlimited.label.text())
+}
+
+test "a milligram less splits the species, and each lot has a row on the bill and the label" {
+  priced = quote_with([("LB-26", "334.999")])
+  expect priced.bill().lines() == [
+    "Species             Live seeds     Weight  Per kg    Cost",
+    "Little bluestem         120000   10.000 g   42.00    0.42",
+    "Little bluestem                 330.000 g   59.00   19.47",
+    "Black-eyed Susan         70000   24.900 g   90.00    2.24",
+    "Butterfly milkweed       10000   94.000 g  820.00   77.08",
+    "Blending fee                                         7.50",
+    "Price                                              106.71",
+  ]
+
+  expect priced.label.text().lines() == [
+    "Custom meadow mix for 500 m²",
+    "Species             Lot       Weight  Of bag  Purity  Germination  Tested",
+    "Little bluestem     LB-25   10.000 g   2.18%  60.00%       55.00%  2026-09-14",
+    "Little bluestem     LB-26  330.000 g  71.91%  85.00%       80.00%  2026-11-02",
+    "Black-eyed Susan    BS-26   24.900 g   5.43%  98.50%       88.00%  2026-10-19",
+    "Butterfly milkweed  BM-26   94.000 g  20.48%  96.25%       74.00%  2026-12-01",
+    "Net weight                 458.900 g",
+    "Sell by 2027-06-30",
+  ]
+}
+
+test "two lots' weights don't count together toward a break" {
+  priced = quote_with([("LB-26", "203")])
+  expect rows_of(priced)[..2] == ["LB-25 275.000 11.55", "LB-26 200.000 13.60"]
+  expect priced.lines[0].offers[1].per_kg == 68
+  expect priced.lines[0].cost == 25.15
+  expect priced.price == 111.97
+}
+
+test "less than an increment can't be sold" {
+  priced = quote_with([("LB-26", "4.999")])
+  expect rows_of(priced) == ["LB-25 690.000 28.98", "BS-26 24.900 2.24", "BM-26 94.000 77.08"]
+  expect priced.price == 115.80
+}
+
 test "a species with too little stock is refused, with the seeds wanted and on hand" {
   expect quote_with([("LB-26", "203"), ("LB-25", "100")]) fails :not_enough(
     "Little bluestem",

@@ -2,29 +2,61 @@
 import time { Date }
 import ./catalog { Lot, Species }
 import ./prices { cents_for }
-import ./stock { live_in }
-import ./units { Price, SeedCount, Weight }
-import ./weighing { live_weight_of, supplies, weight_for }
+import ./stock { can_be_sold, is_in_stock, live_in }
+import ./units { Price, Stock, Weight }
+import ./weighing { LiveWeight, supplies, weight_for }
 
-// What it takes to supply some live seed from one lot. `per_kg` is the rate after any breaks.
+// What's sold of one lot. `per_kg` is the rate after any breaks.
 pub data Offer { lot: Lot, weight: Weight, per_kg: Price, cost: Price }
 
-// Whether this is the weight to sell of this lot today: its test is current, and the weight is the
-// least weighable one that holds the seeds.
+// An offer that has its lot's position in the species, and not a copy of the lot.
+pub data Pick { position: Size, weight: Weight, cost: Price }
+
+pub fn Pick.offer(self, species: Species) -> Offer {
+  lot = species.lots[@position]
+  Offer { lot, weight: @weight, per_kg: lot.price.rate_for(@weight), cost: @cost }
+}
+
+// Whether this lot could fill the need alone with this weight: its test is current, and the weight
+// is in stock and is the least weighable one that holds the seeds.
 pub spec fn fills(species: Species, lot: Lot, weight: Weight, seeds: Int, today: Date) -> Bool {
   step = species.increment_grams.units
   lot.analysis.tested_on <= today <= lot.analysis.valid_through
+    and is_in_stock(lot, weight.units)
     and weight.units % step == 0
     and supplies(live_in(lot, weight.units), species.seeds_per_gram, seeds)
     and not supplies(live_in(lot, weight.units - step), species.seeds_per_gram, seeds)
 }
 
-// Whether the offer fills the need from one of the species' lots, at that lot's price.
-pub spec fn is_sound(offer: Offer, species: Species, seeds: Int, today: Date) -> Bool {
+// Whether the offer is a weighable amount that's in stock, of one of the species' current lots, at
+// that lot's price.
+pub spec fn is_sound(offer: Offer, species: Species, today: Date) -> Bool {
   species.lots.has(offer.lot)
-    and fills(species, offer.lot, offer.weight, seeds, today)
+    and can_be_sold(offer.lot, today)
+    and is_in_stock(offer.lot, offer.weight.units)
+    and offer.weight.units % species.increment_grams.units == 0
     and offer.per_kg == offer.lot.price.rate_for(offer.weight)
     and offer.cost.units == cents_for(offer.lot.price, offer.weight)
+}
+
+// Whether the offers together hold the seeds, and wouldn't with an increment less of any one.
+pub spec fn are_just_enough(offers: [Offer], species: Species, seeds: Int) -> Bool {
+  live = offers.sum(offer => live_in(offer.lot, offer.weight.units))
+  supplies(live, species.seeds_per_gram, seeds) and every offer in offers {
+    less = live - live_in(offer.lot, species.increment_grams.units)
+    not supplies(less, species.seeds_per_gram, seeds)
+  }
+}
+
+// Whether the offers are in the catalog's order, with no lot twice.
+pub spec fn are_in_order(offers: [Offer], species: Species) -> Bool {
+  every later in 0..offers.size {
+    every earlier in 0..later {
+      species.lots.find(offers[earlier].lot) is some(first)
+        and species.lots.find(offers[later].lot) is some(second)
+        and first < second
+    }
+  }
 }
 
 // Whether each lot that could fill the need would cost `cents` or more.
@@ -36,38 +68,45 @@ pub spec fn costs_at_least(cents: Int, species: Species, seeds: Int, today: Date
   }
 }
 
-// Whether each lot that could fill the need at the offer's cost has a test that expires later, or
-// on the same day and isn't listed earlier.
-pub spec fn wins_ties(offer: Offer, species: Species, seeds: Int, today: Date) -> Bool {
-  position = species.lots.find(offer.lot) else return false
+// Whether each lot that could fill the need for `cents` is beaten by a single offer: that lot's
+// test expires later, or on the same day and it isn't listed earlier.
+pub spec fn wins_ties(
+  offers: [Offer],
+  cents: Int,
+  species: Species,
+  seeds: Int,
+  today: Date,
+) -> Bool {
   every index, lot in species.lots {
     every weight: Weight {
-      if fills(species, lot, weight, seeds, today)
-          and cents_for(lot.price, weight) == offer.cost.units {
-        offer.lot.analysis.valid_through < lot.analysis.valid_through
-          or (offer.lot.analysis.valid_through == lot.analysis.valid_through and position <= index)
+      if fills(species, lot, weight, seeds, today) and cents_for(lot.price, weight) == cents {
+        offers is [offer]
+          and species.lots.find(offer.lot) is some(position)
+          and (offer.lot.analysis.valid_through, position) <= (lot.analysis.valid_through, index)
       }
     }
   }
 }
 
-fn offer_from(species: Species, lot: Lot, seeds: SeedCount, today: Date) -> Offer? {
+fn pick_from(species: Species, position: Size, wanted: LiveWeight, today: Date) -> Pick? {
+  lot = species.lots[position]
   if not lot.is_usable(today) { return none }
-  wanted = live_weight_of(seeds, species.seeds_per_gram)
   weight = try weight_for(wanted, lot.live_part(), species.increment_grams)
-  Offer { lot, weight, per_kg: lot.price.rate_for(weight), cost: try lot.price.cost_of(weight) }
+  if lot.stock_grams is some(grams) and weight > grams { return none }
+  Pick { position, weight, cost: try lot.price.cost_of(weight) }
 }
 
-// Compares the lots by what the customer would pay, after rounding and breaks. Of two that cost the
-// same, it takes the one whose test expires first, and then the one that's listed first.
-pub fn cheapest(species: Species, seeds: SeedCount, today: Date) -> Offer? {
-  claim if result is some(offer) { is_sound(offer, species, seeds, today) }
-  claim if result is some(offer) { costs_at_least(offer.cost.units, species, seeds, today) }
-  claim if result is some(offer) { wins_ties(offer, species, seeds, today) }
+// Chooses one lot to supply the live weight, among those that have enough in stock and nothing
+// `taken` from them yet. It compares them by what the customer would pay, after rounding and
+// breaks. Of two that cost the same, it takes the one whose test expires first, and then the one
+// that's listed first.
+pub fn cheapest(species: Species, taken: [Stock], wanted: LiveWeight, today: Date) -> Pick? {
+  var picks = List<Pick>()
+  for position, weight in taken {
+    if weight == 0 and pick_from(species, position, wanted, today) is some(pick) {
+      picks.push(pick)
+    }
+  }
 
-  // It gives up only if no lot can fill the need at a cost that Money can hold.
-  claim if result is none { costs_at_least(Int.max_value() + 1, species, seeds, today) }
-
-  offers = species.lots.filter_map(lot => offer_from(species, lot, seeds, today))
-  offers.min_by(offer => (offer.cost, offer.lot.analysis.valid_through))
+  picks.min_by(pick => (pick.cost, species.lots[pick.position].analysis.valid_through))
 }

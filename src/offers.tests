@@ -1,9 +1,12 @@
 import ./prices { PriceList, QuantityBreak }
-import ./samples { lot_of, species_of }
+import ./samples { lot_of, species_of, stocked }
+import ./units { SeedCount }
 
 fn chosen(lots: [Lot], seeds: SeedCount = 10_000) -> Text? {
-  offer = try cheapest(species_of(lots), seeds, samples.today)
-  offer.lot.id
+  species = species_of(lots)
+  wanted = weighing.live_weight_of(seeds, species.seeds_per_gram)
+  pick = try cheapest(species, List<Stock>.filled(lots.size, 0), wanted, samples.today)
+  lots[pick.position].id
 }
 
 test "a dearer lot wins if enough more of it is alive" {
@@ -50,4 +53,9 @@ test "a tie goes to the test that expires first, and then to the first listed" {
 test "there's no offer without a usable lot" {
   expect chosen([]) is none
   expect chosen([lot_of("old", 10, valid_through: "2027-01-06")]) is none
+}
+
+test "a lot isn't chosen without enough in stock, even if it's free" {
+  expect chosen([stocked(lot_of("free", 0), 100), lot_of("dear", 100)]) == "free"
+  expect chosen([stocked(lot_of("free", 0), 99.999), lot_of("dear", 100)]) == "dear"
 }

@@ -15,6 +15,11 @@ pub spec fn live_in(lot: Lot, milligrams: Int) -> Int {
   milligrams * (lot.analysis.purity.units * lot.analysis.germination.units)
 }
 
+pub spec fn is_in_stock(lot: Lot, milligrams: Int) -> Bool {
+  stock = lot.stock_grams else return true
+  milligrams <= stock.units
+}
+
 // The milligrams in the whole increments of the lot's stock, if it has a figure and can be sold.
 pub spec fn counted_stock(species: Species, lot: Lot, today: Date) -> Int {
   stock = lot.stock_grams else return 0
@@ -26,10 +31,20 @@ pub spec fn live_on_hand(species: Species, today: Date) -> Int {
   species.lots.sum(lot => live_in(lot, counted_stock(species, lot, today)))
 }
 
-// Whether a lot that can be sold never runs out, or those that can be sold hold the seeds together.
+// What the counted stock would cost, in cents, with no breaks.
+pub spec fn stock_value(species: Species, today: Date) -> Int {
+  species.lots.sum(
+    lot => (counted_stock(species, lot, today) * lot.price.per_kg.units + 500_000) / 1_000_000
+  )
+}
+
+pub spec fn never_runs_out(species: Species, today: Date) -> Bool {
+  any lot in species.lots { can_be_sold(lot, today) and lot.stock_grams is none }
+}
+
 pub spec fn has_enough(species: Species, seeds: Int, today: Date) -> Bool {
-  supplies(live_on_hand(species, today), species.seeds_per_gram, seeds)
-    or any lot in species.lots { can_be_sold(lot, today) and lot.stock_grams is none }
+  never_runs_out(species, today)
+    or supplies(live_on_hand(species, today), species.seeds_per_gram, seeds)
 }
 
 // Whether the species has too little stock, and `on_hand` is the whole live seeds in it.
