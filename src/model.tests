@@ -1,7 +1,7 @@
 // Compares `quote` with a slow model of a clerk, who scoops seed onto the scale until there's
-// enough, and does so for every lot. It calls none of the library's rules.
+// enough, and does so for every lot and every plan. It calls none of the library's rules.
 import sim
-import ./orders { MixSize, Order, Plant, Sack, draw_order }
+import ./orders { MixSize, Order, Plant, Sack, Tier, draw_order }
 import ../seedmix { Refusal }
 import ./samples { today }
 
@@ -14,10 +14,16 @@ pub data Pick {
   cents: Int,
 }
 
+// The clerk counts live seed in these parts of a seed, which is exact.
+const parts_per_seed = 1_000_000 * 10_000 * 10_000
+
+fn live_in(plant: Plant, sack: Sack, milligrams: Int) -> i128 {
+  i128(milligrams) * plant.seeds_per_kg * sack.purity * sack.germination
+}
+
 // Finds the most whole steps that still fall short, by ever smaller scoops, and adds one more.
-fn clerk_weighs(plant: Plant, sack: Sack, seeds: Int) -> i128 {
-  live_per_milligram = i128(plant.seeds_per_kg) * sack.purity * sack.germination
-  wanted = i128(seeds) * 1_000_000 * 10_000 * 10_000
+fn clerk_weighs(plant: Plant, sack: Sack, wanted: i128) -> i128 {
+  live_per_milligram = live_in(plant, sack, 1)
   var scoop = i128(plant.step_milligrams), on_scale = i128(0)
   while scoop * live_per_milligram < wanted { scoop *= 2 }
   while scoop > plant.step_milligrams {
@@ -38,29 +44,105 @@ fn can_sell(sack: Sack) -> Bool {
   sack.tested_in <= 0 <= sack.expires_in and sack.purity * sack.germination > 0
 }
 
-fn clerk_picks(order: Order, plant: Plant) -> Pick {
+fn whole_steps(plant: Plant, stock: Int) -> Int { stock - stock % plant.step_milligrams }
+
+// Returns the live seeds on hand, if they're too few.
+pub fn clerk_finds_too_few(plant: Plant, seeds: i128) -> Int? {
+  var live = i128(0)
+  for sack in plant.sacks.filter(can_sell) {
+    live += live_in(plant, sack, whole_steps(plant, try sack.stock))
+  }
+
+  if live < seeds * parts_per_seed { Int(live / parts_per_seed) } else { none }
+}
+
+data Scoop { sack: Int, milligrams: Int }
+
+// Returns none if the cost is too large.
+fn clerk_charges(plant: Plant, seeds: Int, scoop: Scoop) -> Pick? {
+  cents_per_kg = clerk_rate(plant.sacks[scoop.sack], scoop.milligrams)
+  cents = try Int.of((i128(scoop.milligrams) * cents_per_kg + 500_000) / 1_000_000)
+  Pick { plant, seeds, sack: scoop.sack, milligrams: scoop.milligrams, cents_per_kg, cents }
+}
+
+// Returns all that can be sold of each short sack, best first.
+fn clerk_ranks(plant: Plant, seeds: Int) -> List<Scoop> {
+  var short = List<Scoop>()
+  for index, sack in plant.sacks {
+    milligrams = whole_steps(plant, sack.stock else continue)
+    if can_sell(sack) and 0 < live_in(plant, sack, milligrams) < i128(seeds) * parts_per_seed {
+      short.push(Scoop { sack: index, milligrams })
+    }
+  }
+
+  // Two prices per live seed that differ at all differ within 16 decimal places.
+  short.sorted_by(scoop => {
+    sack = plant.sacks[scoop.sack]
+    price = i128(clerk_rate(sack, scoop.milligrams)) * 10.pow(17) / (sack.purity * sack.germination)
+    (price, sack.expires_in, scoop.sack)
+  })
+}
+
+// Returns the live seed that the scoops leave to be supplied.
+fn still_wanted(plant: Plant, seeds: Int, scoops: [Scoop]) -> i128 {
+  i128(seeds) * parts_per_seed
+    - scoops.sum(scoop => live_in(plant, plant.sacks[scoop.sack], scoop.milligrams))
+}
+
+fn clerk_plans(plant: Plant, seeds: Int, emptied: [Scoop]) -> List<Pick>? {
+  wanted = still_wanted(plant, seeds, emptied)
+  if wanted <= 0 { return none }
+  var finishers = List<Pick>()
+  for index, sack in plant.sacks {
+    if not can_sell(sack) or emptied.any(scoop => scoop.sack == index) { continue }
+    milligrams = Int.of(clerk_weighs(plant, sack, wanted)) else continue
+    if sack.stock is some(stock) and whole_steps(plant, stock) < milligrams { continue }
+    finishers.push(clerk_charges(plant, seeds, Scoop { sack: index, milligrams }) else continue)
+  }
+
+  finishers.sort_by(pick => (pick.cents, plant.sacks[pick.sack].expires_in, pick.sack))
+  last = try finishers.first()
+
+  // Each emptied sack is tipped back, and weighed again for what the others leave.
+  var scoops = emptied + [Scoop { sack: last.sack, milligrams: last.milligrams }]
+  for index in reverse 0..emptied.size {
+    scoops[index].milligrams = 0
+    left = still_wanted(plant, seeds, scoops)
+    if left > 0 {
+      scoops[index].milligrams = Int(clerk_weighs(plant, plant.sacks[scoops[index].sack], left))
+    }
+  }
+
+  var picks = List<Pick>()
+  for scoop in scoops.sorted_by(scoop => scoop.sack) {
+    if scoop.milligrams > 0 { picks.push(try clerk_charges(plant, seeds, scoop)) }
+  }
+
+  if picks.sum(pick => i128(pick.cents)) > Int.max_value() { none } else { picks }
+}
+
+fn clerk_picks(order: Order, plant: Plant) -> List<Pick> {
   if not plant.is_listed { fail Refusal.unknown_species(plant.name) }
   if not plant.sacks.any(can_sell) { fail Refusal.no_usable_lot(plant.name) }
   millionths = i128(order.square_decimeters) * order.seeds_per_square_meter * plant.share
   seeds = Int.of((millionths + 999_999) / 1_000_000) else fail Refusal.too_large
-
-  var picks = List<Pick>()
-  for index, sack in plant.sacks {
-    if not can_sell(sack) { continue }
-    milligrams = Int.of(clerk_weighs(plant, sack, seeds)) else continue
-    cents_per_kg = clerk_rate(sack, milligrams)
-    cents = Int.of((i128(milligrams) * cents_per_kg + 500_000) / 1_000_000) else continue
-    picks.push(Pick { plant, seeds, sack: index, milligrams, cents_per_kg, cents })
+  if clerk_finds_too_few(plant, seeds) is some(on_hand) {
+    fail Refusal.not_enough(plant.name, seeds, on_hand)
   }
 
-  picks.sort_by(pick => (pick.cents, plant.sacks[pick.sack].expires_in, pick.sack))
-  picks.first() else fail Refusal.too_large
+  short = clerk_ranks(plant, seeds)
+  var plans = List<List<Pick>>()
+  for count in 0..=short.size {
+    plans.push(clerk_plans(plant, seeds, short[..count]) else continue)
+  }
+
+  plans.min_by(picks => picks.sum(pick => pick.cents)) else fail Refusal.too_large
 }
 
 pub data Bag { picks: List<Pick>, milligrams: Int, cents: Int }
 
 pub fn clerk_fills(order: Order) -> Bag {
-  picks = order.plants.map(plant => clerk_picks(order, plant))
+  picks = order.plants.flat_map(plant => clerk_picks(order, plant))
   milligrams = Int.of(picks.sum(pick => i128(pick.milligrams))) else fail Refusal.too_large
   cents = Int.of(picks.sum(pick => i128(pick.cents)) + order.fee_cents) else fail Refusal.too_large
   Bag { picks, milligrams, cents }
@@ -96,4 +178,48 @@ test "a mix that's out of stock is refused as the clerk refuses it" (size: MixSi
 
 test "a vast meadow is priced or refused as the clerk does it" (size: MixSize) {
   expect_clerks_answer(draw_order(size, area_digits: 18))
+}
+
+test "a quote from counted stock matches the clerk's" (size: MixSize, may_run_out: Bool) {
+  var order = draw_order(size, area_digits: sim.one_of([2, 7, 18]))
+  order.count_stock(may_run_out)
+  if may_run_out and Sim.below(2) == 0 { order.spoil_a_plant() }
+  expect_clerks_answer(order)
+}
+
+// Small round numbers make ties, exact fits and surpluses common.
+test "a few small lots are split as the clerk splits them" (seeds: u8) {
+  sacks = List.filled_by(1 + Sim.below(8), _ => {
+    cents_per_kg = 1000 * Sim.below(5)
+    Sack {
+      purity: 10_000,
+      germination: sim.one_of([1000, 2000, 2550, 5000, 10_000]),
+      tested_in: 0,
+      expires_in: Sim.below(2),
+      cents_per_kg,
+      tiers: [
+        Tier {
+          milligrams: 1000 * (1 + Sim.below(30)),
+          cents_per_kg: cents_per_kg / sim.one_of([1, 2]),
+        },
+      ],
+      stock: if Sim.below(8) == 0 { none } else { 500 * Sim.below(50) },
+    }
+  })
+
+  rye = Plant {
+    name: "Rye",
+    share: 10_000,
+    is_listed: true,
+    seeds_per_kg: 10_000,
+    step_milligrams: 2000,
+    sacks,
+  }
+
+  expect_clerks_answer(Order {
+    square_decimeters: 100,
+    seeds_per_square_meter: Int(seeds) + 1,
+    fee_cents: 0,
+    plants: [rye],
+  })
 }

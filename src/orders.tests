@@ -3,6 +3,7 @@
 import sim
 import time { Date }
 import ./catalog { Analysis, Catalog, Lot, Name, Species }
+import ./model
 import ./prices { PriceList, QuantityBreak }
 import ./request { Request, Share }
 import ./samples { today }
@@ -19,6 +20,7 @@ pub data Sack {
   expires_in: Int,   // the same
   cents_per_kg: Int,
   tiers: List<Tier>,
+  stock: Int? = none,  // in milligrams
 }
 
 pub data Plant {
@@ -73,12 +75,16 @@ fn draw_tiers(cents_per_kg: Int, likely_milligrams: Int) -> List<Tier> {
   shuffled(tiers)
 }
 
+fn likely_weight(plant: Plant, purity: Int, germination: Int, seeds: i128) -> Int {
+  steps =
+    (seeds * 10.pow(14) - 1) / plant.seeds_per_kg / purity / germination / plant.step_milligrams
+  Int(min((steps + 1) * plant.step_milligrams, i128(10.pow(18))))
+}
+
 fn draw_current_sack(plant: Plant, seeds: i128) -> Sack {
   purity = portion()
   germination = portion()
-  steps =
-    (seeds * 10.pow(14) - 1) / plant.seeds_per_kg / purity / germination / plant.step_milligrams
-  likely_milligrams = Int(min((steps + 1) * plant.step_milligrams, i128(10.pow(18))))
+  likely_milligrams = likely_weight(plant, purity, germination, seeds)
   cents_per_kg = if one_in(20) { Sim.below(3) } else { 1000 + number(7) }
   Sack {
     purity,
@@ -147,6 +153,32 @@ pub fn draw_order(size: MixSize, area_digits: Int = 7) -> Order {
   Order { square_decimeters, seeds_per_square_meter, fee_cents: number(5) - 1, plants }
 }
 
+// Most stocks are a part of what the lot would need alone. Some are just that, or a milligram off.
+fn draw_stock(plant: Plant, sack: Sack, seeds: i128) -> Int? {
+  alone = likely_weight(plant, max(sack.purity, 1), max(sack.germination, 1), seeds)
+  match Sim.below(8) {
+    0 => none
+    1 => alone + between(-1, 1)
+    2 => sim.one_of([0, plant.step_milligrams - 1, plant.step_milligrams])
+    3 | 4 => alone / between(2, 4)
+    else => between(0, alone)
+  }
+}
+
+// Gives most lots a stock figure. Unless the stock `may_run_out`, each species that has too little
+// gets one more lot, which has no figure.
+pub fn Order.count_stock(edit self, may_run_out: Bool = false) {
+  meadow = i128(@square_decimeters) * @seeds_per_square_meter
+  for edit plant in @plants {
+    seeds = (meadow * plant.share - 1) / 1_000_000 + 1
+    sacks = plant.sacks + draw_sacks(plant, seeds)
+    plant.sacks = sacks.map(sack => Sack { ..sack, stock: draw_stock(plant, sack, seeds) })
+    if not may_run_out and model.clerk_finds_too_few(plant, seeds) is not none {
+      plant.sacks.push(draw_current_sack(plant, seeds))
+    }
+  }
+}
+
 // Takes one species out of the catalog, or leaves it with no lot that can be sold.
 pub fn Order.spoil_a_plant(edit self) {
   edit plant = @plants[Sim.below(@plants.size)]
@@ -172,7 +204,8 @@ fn Sack.lot(self, id: Str) -> Lot {
     per_kg: Money.units(tier.cents_per_kg),
   })
 
-  Lot { id, analysis, price: PriceList { per_kg: Money.units(@cents_per_kg), breaks } }
+  price = PriceList { per_kg: Money.units(@cents_per_kg), breaks }
+  Lot { id, analysis, price, stock_grams: @stock.map(milligrams => Grams.units(milligrams)) }
 }
 
 fn Plant.species(self) -> Species {

@@ -5,9 +5,10 @@ import ../seedmix { Quote }
 import ./samples { today }
 
 // A few drawn orders weigh more than 64 bits hold, and have no bill. model.tests covers those.
-fn draw_printable_order(size: MixSize) -> Order {
+fn draw_printable_order(size: MixSize, has_stock: Bool) -> Order {
   loop {
-    order = draw_order(size)
+    var order = draw_order(size)
+    if has_stock { order.count_stock() }
     _ = clerk_fills(order) catch :too_large { continue }
     return order
   }
@@ -20,6 +21,16 @@ fn cells_of(text: Str) -> List<List<Text>> {
   text.lines().map(
     line => line.split_text("  ").filter(cell => not cell.is_blank()).map(cell => Text(cell.trim()))
   )
+}
+
+// Returns the bill's cells, with an empty one for each count of live seeds that's left blank.
+fn bill_cells(quote: Quote) -> List<List<Text>> {
+  var rows = cells_of(quote.bill())
+  for edit row in rows {
+    if row.size == 4 { row.insert(1, "") }
+  }
+
+  rows
 }
 
 // Reads a printed number, which has to have `places` decimal places, as a count of the last one.
@@ -37,13 +48,16 @@ fn hundredths(cell: Str) -> Int { number(cell, 2, "%") }
 // This compares what's printed only with itself, so it shares no mistake of the clerk's.
 test "the printed costs and fee add up to the printed price, for the weights on the label" (
   size: MixSize,
+  has_stock: Bool,
 ) {
-  quote = quote_of(draw_printable_order(size))
-  bill = cells_of(quote.bill())
+  quote = quote_of(draw_printable_order(size, has_stock))
+  bill = bill_cells(quote)
   label = cells_of(quote.label.text())
-  charged = bill[1..=size]
-  expect charged.sum(row => cents(row[4])) + cents(bill[size + 1][1]) == cents(bill[size + 2][1])
-  expect charged.sum(row => milligrams(row[2])) == milligrams(label[size + 2][1])
+  rows = bill.size - 3
+  expect label.size == rows + 4
+  charged = bill[1..=rows]
+  expect charged.sum(row => cents(row[4])) + cents(bill[rows + 1][1]) == cents(bill[rows + 2][1])
+  expect charged.sum(row => milligrams(row[2])) == milligrams(label[rows + 2][1])
   for index, row in charged {
     expect (row[0], row[2]) == (label[index + 2][0], label[index + 2][2])
 
@@ -53,23 +67,25 @@ test "the printed costs and fee add up to the printed price, for the weights on 
   }
 }
 
-test "every cell of the bill is the clerk's" (size: MixSize) {
-  order = draw_printable_order(size)
+test "every cell of the bill is the clerk's" (size: MixSize, has_stock: Bool) {
+  order = draw_printable_order(size, has_stock)
   bag = clerk_fills(order)
-  bill = cells_of(quote_of(order).bill())
-  expect bill.size == size + 3
+  rows = bag.picks.size
+  bill = bill_cells(quote_of(order))
+  expect bill.size == rows + 3
   expect bill[0] == ["Species", "Live seeds", "Weight", "Per kg", "Cost"]
   for index, pick in bag.picks {
     [species, seeds, weight, per_kg, cost] = bill[index + 1] else panic("a row has five cells")
     expect species == pick.plant.name
-    expect number(seeds, 0) == pick.seeds
+    is_first_row = index == 0 or bag.picks[index - 1].plant.name != species
+    expect if is_first_row { number(seeds, 0) == pick.seeds } else { seeds == "" }
     expect milligrams(weight) == pick.milligrams
     expect cents(per_kg) == pick.cents_per_kg
     expect cents(cost) == pick.cents
   }
 
-  expect bill[size + 1] is ["Blending fee", fee] and cents(fee) == order.fee_cents
-  expect bill[size + 2] is ["Price", price] and cents(price) == bag.cents
+  expect bill[rows + 1] is ["Blending fee", fee] and cents(fee) == order.fee_cents
+  expect bill[rows + 2] is ["Price", price] and cents(price) == bag.cents
 }
 
 fn area_text(square_decimeters: Int) -> Text {
@@ -79,11 +95,12 @@ fn area_text(square_decimeters: Int) -> Text {
   if rest % 10 == 0 { "{whole}.{rest / 10}" } else { "{whole}.{rest.zero_pad(2)}" }
 }
 
-test "every cell of the label is the clerk's" (size: MixSize) {
-  order = draw_printable_order(size)
+test "every cell of the label is the clerk's" (size: MixSize, has_stock: Bool) {
+  order = draw_printable_order(size, has_stock)
   bag = clerk_fills(order)
+  rows = bag.picks.size
   label = cells_of(quote_of(order).label.text())
-  expect label.size == size + 4
+  expect label.size == rows + 4
   expect label[0] == ["Custom meadow mix for {area_text(order.square_decimeters)} m²"]
   expect label[1] == ["Species", "Lot", "Weight", "Of bag", "Purity", "Germination", "Tested"]
   for index, pick in bag.picks {
@@ -100,7 +117,7 @@ test "every cell of the label is the clerk's" (size: MixSize) {
     expect tested == "{in_days(sack.tested_in)}"
   }
 
-  expect label[size + 2] is ["Net weight", net] and milligrams(net) == bag.milligrams
+  expect label[rows + 2] is ["Net weight", net] and milligrams(net) == bag.milligrams
   first_expiry = bag.picks.map(pick => pick.plant.sacks[pick.sack].expires_in).min() else never
-  expect label[size + 3] == ["Sell by {in_days(first_expiry)}"]
+  expect label[rows + 3] == ["Sell by {in_days(first_expiry)}"]
 }
