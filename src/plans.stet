@@ -117,7 +117,7 @@ fn cheapest_plan(species: Species, wanted: LiveWeight, today: Date) -> Plan? {
     if held >= missing { break }
     weights[lot.position] = lot.weight
     missing -= held
-    plan = finish(species, short_lots[..=rank], weights, missing, today) else continue
+    plan = finish(species, short_lots[..=rank], copy weights, missing, today) else continue
     if best is some(earlier) and earlier.cost <= plan.cost { continue }
     best = plan
   }
