@@ -1,4 +1,5 @@
-// The library's entry point: `quote` prices a request from a catalog.
+// The library's entry points: `quote` prices a request from a catalog, and `sell` also lowers the
+// catalog's stock.
 
 pub module
 
@@ -10,6 +11,7 @@ import ./src/offers
 import ./src/plans { is_good_fill, is_too_large_to_fill }
 import ./src/prices
 import ./src/request { is_asked_for }
+import ./src/sales { is_lowered, is_within_stock }
 import ./src/stock { falls_short, has_enough }
 import ./src/units
 
@@ -218,6 +220,9 @@ pub fn quote(catalog: Catalog, request: Request, today: Date) -> Quote fails Ref
 
   claim if succeeds { result.price >= catalog.blending_fee }
 
+  // Nobody is promised seed that isn't there.
+  claim if succeeds { is_within_stock(result.label, catalog) }
+
   // A mix is refused only for a true reason, so one that can be supplied gets a price.
   claim if fails :unknown_species(name) { request.mix.has(name) and not catalog.species.has(name) }
   claim if fails :no_usable_lot(name) {
@@ -243,6 +248,21 @@ pub fn quote(catalog: Catalog, request: Request, today: Date) -> Quote fails Ref
   label = Label.of(request.square_meters, lines.flat_map(line => line.ingredients()))
     else fail Refusal.too_large
   Quote { lines, blending_fee: catalog.blending_fee, price, label }
+}
+
+// `catalog` is the one that's left after the sale.
+pub data Sale { quote: Quote, catalog: Catalog }
+
+// Quotes the mix, and lowers each lot's stock by its weight on the label. Saving the new catalog is
+// up to the caller.
+pub fn sell(catalog: Catalog, request: Request, today: Date) -> Sale fails Refusal {
+  claim never panics
+  claim succeeds == (quote(catalog, request, today) returns _)
+  claim if succeeds { result.quote == quote(catalog, request, today) }
+  claim if succeeds { is_lowered(result.catalog, catalog, result.quote.label) }
+
+  priced = quote(catalog, request, today)
+  Sale { catalog: sales.catalog_after(catalog, priced.label), quote: priced }
 }
 
 // Itemizes the price, with a row for each lot.

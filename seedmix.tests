@@ -47,8 +47,12 @@ test "the whole mix is refused once one species' last test has expired" {
   )
 }
 
+fn catalog_with(stocks: [(Str, Str)]) -> Catalog {
+  json.decode_strict<Catalog>(example_with(stocks))
+}
+
 fn quote_with(stocks: [(Str, Str)]) -> Quote {
-  quote(json.decode_strict<Catalog>(example_with(stocks)), example_request(), samples.today)
+  quote(catalog_with(stocks), example_request(), samples.today)
 }
 
 test "stock that's just enough changes nothing" {
@@ -109,7 +113,7 @@ test "a species with too little stock is refused, with the seeds wanted and on h
 }
 
 test "a refusal is about the first species with a problem, whichever kind it is" {
-  catalog = json.decode_strict<Catalog>(example_with([("BM-26", "0")]))
+  catalog = catalog_with([("BM-26", "0")])
   mix = Map<Name, Share>.of_pairs([("Butterfly milkweed", 50), ("Kudzu", 50)])
   expect quote(catalog, Request { ..example_request(), mix }, samples.today) fails :not_enough(
     "Butterfly milkweed",
@@ -119,6 +123,29 @@ test "a refusal is about the first species with a problem, whichever kind it is"
   expect quote(catalog, example_request(), date("2027-08-01")) fails :no_usable_lot(
     "Black-eyed Susan"
   )
+}
+
+test "each sale lowers the stock, until there's too little" {
+  stock = catalog_with([("LB-25", "1000"), ("LB-26", "600"), ("BM-26", "200")])
+  first = sell(stock, example_request(), samples.today)
+  expect first.quote.price == 106.59
+  expect first.catalog == catalog_with([("LB-25", "1000"), ("LB-26", "265"), ("BM-26", "106")])
+
+  second = sell(first.catalog, example_request(), samples.today)
+  expect second.quote.price == 108.55
+  expect rows_of(second.quote)[..2] == ["LB-25 145.000 6.09", "LB-26 265.000 15.64"]
+  expect second.catalog == catalog_with([("LB-25", "855"), ("LB-26", "0"), ("BM-26", "12")])
+
+  expect sell(second.catalog, example_request(), samples.today) fails :not_enough(
+    "Butterfly milkweed",
+    10_000,
+    1282,
+  )
+}
+
+test "a sale leaves less than an increment in stock" {
+  sale = sell(catalog_with([("LB-26", "334.999")]), example_request(), samples.today)
+  expect sale.catalog == catalog_with([("LB-26", "4.999")])
 }
 
 test "a count or a price that's too large to hold is refused" {

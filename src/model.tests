@@ -1,5 +1,6 @@
 // Compares `quote` with a slow model of a clerk, who scoops seed onto the scale until there's
 // enough, and does so for every lot and every plan. It calls none of the library's rules.
+import json
 import sim
 import ./orders { MixSize, Order, Plant, Sack, Tier, draw_order }
 import ../seedmix { Refusal }
@@ -222,4 +223,20 @@ test "a few small lots are split as the clerk splits them" (seeds: u8) {
     fee_cents: 0,
     plants: [rye],
   })
+}
+
+// Lots of different species have the same ids here. JSON shows the species' order, which ==
+// ignores.
+test "a sale takes the clerk's bag out of stock, and changes nothing else" (size: MixSize) {
+  var order = draw_order(size)
+  order.count_stock()
+  bag = clerk_fills(order) catch :too_large { return }
+  sale = seedmix.sell(order.catalog(), order.request(), today)
+  expect sale.quote == seedmix.quote(order.catalog(), order.request(), today)
+  for pick in bag.picks {
+    edit plant = order.plants.first_where(plant => plant.name == pick.plant.name) else never
+    if edit plant.sacks[pick.sack].stock is some(stock) { stock -= pick.milligrams }
+  }
+
+  expect json.encode(sale.catalog) == json.encode(order.catalog())
 }
