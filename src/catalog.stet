@@ -40,7 +40,7 @@ fn are_distinct(names: [Name]) -> Bool {
 pub data Catalog { blending_fee: Price, species: Map<Name, Species> }
   where are_distinct(species.keys()), "a species is listed twice"
 
-pub Catalog is Json
+pub Catalog is Json { is_saved = true }
 
 // A lot that's listed twice could be weighed by the better of two tests, and the bag come up short.
 pub data Species { seeds_per_gram: SeedsPerGram, increment_grams: Weight, lots: List<Lot> }

@@ -43,3 +43,38 @@ if [ -e /dev/full ]; then
   expect_exit 3 to_full_disk "$PROGRAM" --help
   expect_text err 'output was lost'
 fi
+
+# Sales, from 1,000 g of LB-25, 600 g of LB-26 and 200 g of BM-26.
+restock() {
+  sed -e 's/"LB-25",/& "stock_grams": 1000,/' -e 's/"LB-26",/& "stock_grams": 600,/' \
+    -e 's/"BM-26",/& "stock_grams": 200,/' "$example/catalog.json" > catalog
+}
+
+sell() { "$PROGRAM" --sell --date 2027-01-07 "$1" "$example/request.json"; }
+
+expect_stock() {
+  left=$(sed -n 's/.*"stock_grams": //p' catalog | tr '\n' ' ')
+  [ "$left" = "$1 " ] || { echo "expected a stock of $1, but got $left"; exit 1; }
+}
+
+# Of five sales at once, two succeed. Some of them reach the catalog by a link.
+mkdir desk
+ln -s ../catalog desk/link
+for round in 1 2 3 4 5 6 7 8 9 10; do
+  restock
+  for path in catalog desk/link catalog desk/link catalog; do
+    (sell $path > "$(mktemp quote.XXXXXX)" 2> /dev/null && echo 0 || echo $?) >> codes &
+  done
+  wait
+  outcome=$( (sort codes; sed -n 's/^Price *//p' quote.* | sort) | tr '\n' ' ')
+  [ "$outcome" = "0 0 1 1 1 106.59 108.55 " ] || { echo "round $round: $outcome"; exit 1; }
+  rm codes quote.*
+  expect_stock "855.000 0.000 12.000"
+done
+
+if [ -e /dev/full ]; then
+  restock
+  expect_exit 3 to_full_disk sell catalog
+  expect_text err 'the sale was recorded'
+  expect_stock "1000.000 265.000 106.000"
+fi

@@ -1,7 +1,7 @@
-// seedmix CATALOG REQUEST [--date DATE]
+// seedmix CATALOG REQUEST [--date DATE] [--sell]
 //
 // A small command that drives the library. It exits with 1 if the mix is refused, with 2 for a
-// wrong argument or file, and with 3 if output was lost.
+// wrong argument or file, and with 3 if a sale couldn't be saved or output was lost.
 import cli
 import io
 import json { Json }
@@ -15,20 +15,26 @@ data Options {
   catalog: cli.File,  // the species, lots and prices, as JSON
   request: cli.File,  // the meadow, as JSON
   date: Date?,        // the day of the sale, as YYYY-MM-DD, if it isn't today
+  sell: Bool,         // first take the bag's seed out of the stock in CATALOG
 }
 
 Options is cli.Cli {
-  catalog as "CATALOG", request as "REQUEST", date as "--date DATE"
+  catalog as "CATALOG", request as "REQUEST", date as "--date DATE", sell as "--sell"
 }
 
 type InvalidInput { message: LogLine }
+type NotSaved { message: LogLine }
 
-fn load<T: Json + Owned>(file: cli.File) -> T {
-  contents = io.read(file.path()) catch e { fail InvalidInput { message: "{e}" } }
+fn decode<T: Json + Owned>(file: cli.File, contents: [u8]) -> T {
   json.decode_strict<T>(contents) catch e {
     // By default the error hides the names in its path, but a species' name isn't private.
     fail InvalidInput { message: "{file}: {e.with_logged_path("{e.path}")}" }
   }
+}
+
+fn load<T: Json + Owned>(file: cli.File) -> T {
+  contents = io.read(file.path()) catch e { fail InvalidInput { message: "{e}" } }
+  decode<T>(file, contents)
 }
 
 fn local_date() -> Date {
@@ -36,14 +42,53 @@ fn local_date() -> Date {
   here.to_local(Clock.now()).date
 }
 
+// Other sales wait from when this reads the catalog until it's saved.
+fn record_sale(file: cli.File, request: Request, today: Date) -> Quote {
+  var before: List<u8>? = none, sold: Quote? = none
+  io.update(file.path(), contents => {
+    current = contents else fail io.error(file.path(), :missing)
+    sale = seedmix.sell(decode<Catalog>(file, current), request, today)
+    before = copy current
+    sold = sale.quote
+    concat([json.pretty(json.encode(sale.catalog)), "\n"])
+  }) catch io.Error(e) {
+    // A disk can fail after the new file has taken the old one's place. That isn't undone, since
+    // another sale may have followed by then.
+    if before is some(bytes) and not still_holds(file, bytes) {
+      fail NotSaved { message: "the sale may have been recorded, so check the stock: {e}" }
+    }
+
+    fail NotSaved { message: "the sale couldn't be saved: {e}" }
+  }
+
+  sold else panic("an update that succeeds has called its closure")
+}
+
+// It's false if the file can't be read.
+fn still_holds(file: cli.File, bytes: [u8]) -> Bool {
+  (io.read(file.path()) == bytes) catch _ { false }
+}
+
 fn quote_for(options: Options) -> Quote {
   today = options.date else local_date()
-  seedmix.quote(load<Catalog>(options.catalog), load<Request>(options.request), today)
+  catalog = load<Catalog>(options.catalog)
+  request = load<Request>(options.request)
+
+  // A sale is quoted first too, so that it's refused in the same way where nothing can be saved.
+  quote = seedmix.quote(catalog, request, today)
+  if options.sell { record_sale(options.catalog, request, today) } else { quote }
 }
 
 // Returns the exit code.
-fn print(text: Str) -> u8 {
-  io.write_stdout(text) catch e { return io.report(3, "seedmix: output was lost: {e}") }
+fn print(text: Str, is_sold: Bool = false) -> u8 {
+  io.write_stdout(text) catch e {
+    if is_sold {
+      return io.report(3, "seedmix: the sale was recorded, but output was lost: {e}")
+    }
+
+    return io.report(3, "seedmix: output was lost: {e}")
+  }
+
   0
 }
 
@@ -57,8 +102,9 @@ fn main() -> u8 {
     return match e {
       Refusal(refusal) => io.report(1, "seedmix: {refusal}")
       InvalidInput(invalid) => io.report(2, "seedmix: {invalid.message}")
+      NotSaved(unsaved) => io.report(3, "seedmix: {unsaved.message}")
     }
   }
 
-  print("{quote.bill()}\n{quote.label.text()}")
+  print("{quote.bill()}\n{quote.label.text()}", is_sold: options.sell)
 }

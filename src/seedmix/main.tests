@@ -1,6 +1,8 @@
 // These tests run the real main on a simulated machine.
 import tasks
-import server/scenarios { CommandResult, run_command, start_command, write_file }
+import server/scenarios {
+  CommandResult, main_host, read_file, run_command, start_command, write_file,
+}
 import ../orders { MixSize, draw_order }
 import ../samples { example_with }
 
@@ -142,4 +144,124 @@ test "a damaged catalog doesn't hang or crash the library" (position: u16, new_b
 
     expect priced.label.text().lines().size == 7
   })
+}
+
+const sell_command = "catalog request --date 2027-01-07 --sell"
+
+// The example catalog, with these grams of LB-25, LB-26 and BM-26.
+fn stock_of(lb_25: Str, lb_26: Str, bm_26: Str) -> Text {
+  example_with([("LB-25", lb_25), ("LB-26", lb_26), ("BM-26", bm_26)])
+}
+
+const first_stock: Text = stock_of("1000", "600", "200")
+
+fn with_stock(scene: fn()) {
+  with_tool(() => {
+    write_file("catalog", first_stock)
+    scene()
+  })
+}
+
+fn saved_catalog() -> Text { read_file("catalog") else panic("the catalog is gone") }
+
+// This compares every value, and the order of the species.
+fn is_saved(expected: Str) -> Bool {
+  json.encode(json.decode_strict<Catalog>(saved_catalog()))
+    == json.encode(json.decode_strict<Catalog>(expected))
+}
+
+test "a quote changes nothing, and a sale prints the same and lowers the stock" with scenarios {
+  with_stock(() => {
+    expect run_command("catalog request --date 2027-01-07")
+      == CommandResult { stdout: example_quote }
+    expect saved_catalog() == first_stock
+    expect run_command(sell_command) == CommandResult { stdout: example_quote }
+    expect is_saved(stock_of("1000", "265", "106"))
+    expect saved_catalog().contains("\n          \"stock_grams\": 265.000\n")
+
+    expect run_command(sell_command).stdout.contains(" 108.55\n")
+    expect is_saved(stock_of("855", "0", "12"))
+    expect saved_catalog().count("stock_grams") == 3
+
+    before = saved_catalog()
+    expect run_command(sell_command) == failure(
+      1,
+      `not enough "Butterfly milkweed" in stock: 10000 live seeds wanted, 1282 on hand`,
+    )
+    expect saved_catalog() == before
+  })
+}
+
+test "a sale that's refused or has bad input does what a quote does, even on a full disk"
+    with scenarios {
+  with_stock(() => {
+    write_file("wrong", stock_of("1000", "-1", "200"))
+    if each(false, true) { main_host().edit_disk(disk => disk.free_bytes = 0) }
+    (arguments, exit_code) = each(
+      ("catalog request --date 2027-08-01", 1),
+      ("catalog missing", 2),
+      ("missing request", 2),
+      ("no/folder request", 2),
+      ("wrong request", 2),
+    )
+
+    quoted = run_command(arguments)
+    expect quoted.exit_code == exit_code
+    expect run_command("{arguments} --sell") == quoted
+    expect saved_catalog() == first_stock
+    expect read_file("wrong") == stock_of("1000", "-1", "200")
+    expect read_file("missing") is none
+  })
+}
+
+test "a sale that can't be saved exits with 3, and prints no quote" with scenarios {
+  with_stock(() => {
+    main_host().edit_disk(disk => disk.free_bytes = 100)
+    expect run_command(sell_command)
+      == failure(3, `the sale couldn't be saved: "catalog": the disk is full`)
+    expect saved_catalog() == first_stock
+  })
+}
+
+test "wherever the disk fails, the message is true of the catalog" with scenarios {
+  with_stock(() => {
+    var doubts = 0
+    for passed in 0..40 {
+      write_file("catalog", first_stock)
+      main_host().edit_disk(disk => disk.failing_calls = [passed])
+      outcome = run_command(sell_command)
+      main_host().edit_disk(disk => disk.failing_calls = [])
+      expect outcome.stdout == if outcome.exit_code == 0 { example_quote } else { "" }
+      is_in_doubt = outcome.exit_code == 3 and outcome.stderr.contains("may have been recorded")
+      if is_in_doubt { doubts += 1 }
+      if outcome.exit_code == 0 or is_in_doubt {
+        expect is_saved(stock_of("1000", "265", "106"))
+      } else {
+        expect saved_catalog() == first_stock
+      }
+    }
+
+    expect doubts == 1  // That's the sync of the folder, which comes last.
+  })
+}
+
+test "if output is lost, the message says that the sale was recorded" with scenarios {
+  with_stock(() => {
+    process = start_command(sell_command)
+    process.close_output()
+    expect process.wait_for_exit(1m) == 3
+    expect process.stderr().starts_with("seedmix: the sale was recorded, but output was lost")
+    expect is_saved(stock_of("1000", "265", "106"))
+  })
+}
+
+test "two sales at once act as if one came after the other" with scenarios {
+  with_stock(() => {
+    write_file("catalog", stock_of("1000", "600", each("200", "100")))
+    scenarios.check_concurrent(sell_command, sell_command)
+  })
+}
+
+test "a sale is saved whole or not at all, whatever crashes" with scenarios {
+  with_stock(() => scenarios.check_all_or_nothing(sell_command))
 }
