@@ -14,6 +14,7 @@ import ./src/request { is_asked_for }
 import ./src/sales { is_lowered, is_within_stock }
 import ./src/stock { falls_short, has_enough }
 import ./src/units
+import ./src/within_stock { bag_is_within_stock }
 
 // What a caller passes in.
 pub type Catalog = catalog.Catalog
@@ -63,7 +64,7 @@ pub type Quote {
   // The label lists just what's charged for.
   claim @label.ingredients == @lines.flat_map(line => charged_for(line))
 
-spec fn charged_for(line: Line) -> List<Ingredient> {
+internal spec fn charged_for(line: Line) -> List<Ingredient> {
   line.offers.map(offer => Ingredient {
     species: line.species,
     lot: offer.lot.id,
@@ -203,9 +204,17 @@ fn line_for(name: Name, share: Share, catalog: Catalog, request: Request, today:
   Line { species: name, live_seeds, offers: used, cost }
 }
 
+proof fn net_weight_by_lines(lines: [Line]) {
+  claim lines.flat_map(line => charged_for(line)).sum(item => item.weight.units)
+    == lines.sum(line => line.offers.sum(offer => offer.weight.units))
+
+  if lines.size > 0 { net_weight_by_lines(lines[..lines.size - 1]) }
+}
+
 // Prices the mix for a sale on `today`. If any species can't be supplied, it fails with a Refusal
 // and doesn't price the rest, since that would be a different meadow.
 pub fn quote(catalog: Catalog, request: Request, today: Date) -> Quote fails Refusal {
+  claim terminates
   claim never panics
   claim if succeeds { is_best_mix(result.lines, catalog, request, today) }
   claim if succeeds { result.blending_fee == catalog.blending_fee }
@@ -245,8 +254,11 @@ pub fn quote(catalog: Catalog, request: Request, today: Date) -> Quote fails Ref
   proof sum_bounds(lines, line => line.cost.units, 0, Int.max_value())
   cents = lines.sum(line => i128(line.cost.units)) + catalog.blending_fee.units
   price = Money.units(Int.of(cents) else fail Refusal.too_large)
-  label = Label.of(request.square_meters, lines.flat_map(line => line.ingredients()))
-    else fail Refusal.too_large
+  ingredients = lines.flat_map(line => line.ingredients())
+  prove ingredients == lines.flat_map(line => charged_for(line))
+  proof net_weight_by_lines(lines)
+  label = Label.of(request.square_meters, ingredients) else fail Refusal.too_large
+  proof bag_is_within_stock(lines, label, catalog, request, today)
   Quote { lines, blending_fee: catalog.blending_fee, price, label }
 }
 

@@ -4,7 +4,7 @@ import ./catalog { Lot, Species }
 import ./prices { cents_for }
 import ./stock { can_be_sold, is_in_stock, live_in }
 import ./units { Price, Stock, Weight }
-import ./weighing { LiveWeight, supplies, weight_for }
+import ./weighing { LiveWeight, is_just_enough, supplies, weight_for }
 
 // What's sold of one lot. `per_kg` is the rate after any breaks.
 pub data Offer { lot: Lot, weight: Weight, per_kg: Price, cost: Price }
@@ -88,7 +88,65 @@ pub spec fn wins_ties(
   }
 }
 
+// Whether this lot could supply the live weight alone with this weight. It's `fills`, for a need
+// that may end in a part of a seed.
+pub spec fn covers(species: Species, lot: Lot, weight: Weight, wanted: Int, today: Date) -> Bool {
+  can_be_sold(lot, today)
+    and is_in_stock(lot, weight.units)
+    and is_just_enough(weight, lot.live_part(), wanted, species.increment_grams)
+}
+
+// Whether the pick is of one of the species' lots, at that lot's price.
+pub spec fn is_priced(pick: Pick, species: Species) -> Bool {
+  pick.position < species.lots.size
+    and pick.cost.units == cents_for(species.lots[pick.position].price, pick.weight)
+}
+
+// Whether the lot at `index` would cost more than the pick, or the same and lose the tie. With no
+// pick, it would cost more than Money holds.
+pub spec fn is_no_better(index: Int, weight: Weight, best: Pick?, species: Species) -> Bool {
+  lot = species.lots.get(index) else return false
+  cents = cents_for(lot.price, weight)
+  pick = best else return cents > Int.max_value()
+  chosen = species.lots.get(pick.position) else return false
+  (pick.cost.units, chosen.analysis.valid_through, Int(pick.position))
+    <= (cents, lot.analysis.valid_through, index)
+}
+
+pub spec fn is_cheapest(
+  best: Pick?,
+  species: Species,
+  taken: [Stock],
+  wanted: Int,
+  today: Date,
+) -> Bool {
+  taken.size == species.lots.size and every index, lot in species.lots {
+    every weight: Weight {
+      if taken[index] == 0 and covers(species, lot, weight, wanted, today) {
+        is_no_better(index, weight, best, species)
+      }
+    }
+  }
+}
+
 fn pick_from(species: Species, position: Size, wanted: LiveWeight, today: Date) -> Pick? {
+  proved require position < species.lots.size and wanted > 0
+  claim if result is some(pick) {
+    pick.position == position
+      and is_priced(pick, species)
+      and covers(species, species.lots[position], pick.weight, wanted, today)
+  }
+
+  claim every weight: Weight {
+    if covers(species, species.lots[position], weight, wanted, today) {
+      if result is some(pick) {
+        pick.weight == weight
+      } else {
+        cents_for(species.lots[position].price, weight) > Int.max_value()
+      }
+    }
+  }
+
   lot = species.lots[position]
   if not lot.is_usable(today) { return none }
   weight = try weight_for(wanted, lot.live_part(), species.increment_grams)
@@ -101,12 +159,41 @@ fn pick_from(species: Species, position: Size, wanted: LiveWeight, today: Date) 
 // breaks. Of two that cost the same, it takes the one whose test expires first, and then the one
 // that's listed first.
 pub fn cheapest(species: Species, taken: [Stock], wanted: LiveWeight, today: Date) -> Pick? {
-  var picks = List<Pick>()
-  for position, weight in taken {
-    if weight == 0 and pick_from(species, position, wanted, today) is some(pick) {
-      picks.push(pick)
-    }
+  proved require taken.size == species.lots.size and wanted > 0
+  claim is_cheapest(result, species, taken, wanted, today)
+  claim if result is some(pick) {
+    is_priced(pick, species)
+      and taken[pick.position] == 0
+      and covers(species, species.lots[pick.position], pick.weight, wanted, today)
   }
 
-  picks.min_by(pick => (pick.cost, species.lots[pick.position].analysis.valid_through))
+  var best: Pick? = none
+  for position, lot in species.lots {
+    invariant if best is some(pick) {
+      pick.position < position
+        and is_priced(pick, species)
+        and taken[pick.position] == 0
+        and covers(species, species.lots[pick.position], pick.weight, wanted, today)
+    }
+
+    invariant every index in 0..position {
+      every weight: Weight {
+        if taken[index] == 0 and covers(species, species.lots[index], weight, wanted, today) {
+          is_no_better(index, weight, best, species)
+        }
+      }
+    }
+
+    if taken[position] > 0 { continue }
+    pick = pick_from(species, position, wanted, today) else continue
+    if best is some(earlier)
+        and (earlier.cost, species.lots[earlier.position].analysis.valid_through)
+          <= (pick.cost, lot.analysis.valid_through) {
+      continue
+    }
+
+    best = pick
+  }
+
+  best
 }

@@ -2,18 +2,21 @@
 // for that proof, and `quote` doesn't test them.
 import time { Date }
 import ./catalog { Catalog, Lot, Species }
-import ./offers { costs_at_least, fills }
+import ./offers { Offer, are_just_enough, costs_at_least, fills, is_sound }
+import ./plans { is_too_large_to_fill }
 import ./prices { cents_for }
 import ../seedmix {
   Line, is_bag_too_large, is_best_mix, is_share_too_large, is_too_large, is_unavailable, quote,
 }
 import ./request { Request, Share, is_asked_for }
-import ./stock { can_be_sold }
+import ./stock { can_be_sold, has_enough, live_in, never_runs_out, stock_value }
 import ./units { Grams, SeedCount, Weight }
 
 pub proof fn ordinary_order_is_priced(catalog: Catalog, request: Request, today: Date) {
   require is_ordinary_order(catalog, request, today)
-  claim quote(catalog, request, today) returns _
+
+  // `quote` claims that it ends and never panics, so a call that isn't refused returns a price.
+  claim not (quote(catalog, request, today) fails _)
 
   prove every name, share in request.mix {
     catalog.species.get(name) is some(species)
@@ -33,9 +36,15 @@ pub proof fn ordinary_order_is_priced(catalog: Catalog, request: Request, today:
 pub spec fn is_ordinary_order(catalog: Catalog, request: Request, today: Date) -> Bool {
   is_ordinary_meadow(request)
     and catalog.blending_fee <= 1_000_000
-    and every name, _ in request.mix {
-      catalog.species.get(name) is some(species) and is_ordinary_species(species, today)
+    and every name, share in request.mix {
+      catalog.species.get(name) is some(species)
+        and is_ordinary_species(species, today)
+        and has_enough(species, seeds_asked(request, share), today)
     }
+}
+
+spec fn seeds_asked(request: Request, share: Share) -> Int {
+  (request.square_meters.units * request.seeds_per_square_meter * share.units).ceil_div(1_000_000)
 }
 
 // Up to a square kilometer, at up to 10,000 live seeds to the square meter.
@@ -44,12 +53,16 @@ spec fn is_ordinary_meadow(request: Request) -> Bool {
 }
 
 // It's weighed in steps of up to 100 kg and has a lot that can be sold. Each such lot has at least
-// 100 live seeds in a kilogram, which costs up to 50,000.00.
+// 100 live seeds in a kilogram, which costs up to 50,000.00. Any stock that's counted is worth up
+// to 1,000,000,000,000.00 in all.
 spec fn is_ordinary_species(species: Species, today: Date) -> Bool {
-  is_in_stock = any lot in species.lots { can_be_sold(lot, today) }
-  is_in_stock and species.increment_grams <= 100_000 and every lot in species.lots {
-    if can_be_sold(lot, today) { is_ordinary_lot(species, lot) }
-  }
+  has_a_lot = any lot in species.lots { can_be_sold(lot, today) }
+  has_a_lot
+    and stock_value(species, today) <= 100_000_000_000_000
+    and species.increment_grams <= 100_000
+    and every lot in species.lots {
+      if can_be_sold(lot, today) { is_ordinary_lot(species, lot) }
+    }
 }
 
 spec fn is_ordinary_lot(species: Species, lot: Lot) -> Bool {
@@ -77,16 +90,67 @@ proof fn share_fits(species: Species, share: Share, request: Request, today: Dat
   require is_ordinary_meadow(request), is_ordinary_species(species, today)
   claim not is_share_too_large(species, share, request, today)
 
-  // Any lot that can be sold will do, at the least weight of it that's enough.
-  seeds =
-    (request.square_meters.units * request.seeds_per_square_meter * share.units).ceil_div(1_000_000)
-  if species.lots.first_where(lot => can_be_sold(lot, today)) is some(lot) {
+  // Any lot that never runs out will do, at the least weight of it that's enough.
+  seeds = seeds_asked(request, share)
+  prove is_asked_for(request, share, seeds) and 1 <= seeds <= most_seeds
+  prove never_runs_out(species, today) or not is_too_large_to_fill(species, seeds, today)
+  if species.lots.first_where(lot => can_be_sold(lot, today) and lot.stock_grams is none)
+      is some(lot) {
     step = species.increment_grams.units
     live = live_units(species, lot)
     steps = (seeds * 100_000_000_000_000).ceil_div(live * step)
     weight: Weight = Grams.units(steps * step)
     offer_fits(species, lot, weight, seeds, today)
   }
+}
+
+proof fn offers_fit(offers: [Offer], species: Species, seeds: Int, today: Date) {
+  require is_ordinary_species(species, today), 1 <= seeds <= most_seeds
+  require are_just_enough(offers, species, seeds),
+    offers.all(offer => is_sound(offer, species, today))
+  claim 0 <= offers.sum(offer => offer.weight.units) <= most_milligrams
+  claim offers.sum(offer => offer.cost.units) <= most_cents
+
+  // With one increment less of the first lot, even the poorest ordinary seed would be too little.
+  prove offers.size > 0
+
+  step = species.increment_grams.units
+  least = 100 * 100_000_000
+  first = offers[0]
+  rest = offers[1..]
+  prove every offer in offers {
+    least * offer.weight.units
+      <= species.seeds_per_gram.units * live_in(offer.lot, offer.weight.units)
+  }
+
+  sum_scaled(
+    rest,
+    species.seeds_per_gram.units,
+    offer => live_in(offer.lot, offer.weight.units),
+    offer => species.seeds_per_gram.units * live_in(offer.lot, offer.weight.units),
+  )
+  sum_le(
+    rest,
+    offer => least * offer.weight.units,
+    offer => species.seeds_per_gram.units * live_in(offer.lot, offer.weight.units),
+  )
+  prove least * rest.sum(offer => offer.weight.units)
+    <= species.seeds_per_gram.units * rest.sum(offer => live_in(offer.lot, offer.weight.units))
+  prove first.weight.units >= step
+  prove least * (first.weight.units - step)
+    <= species.seeds_per_gram.units * live_in(first.lot, first.weight.units - step)
+  prove offers.sum(offer => offer.weight.units)
+    == first.weight.units + rest.sum(offer => offer.weight.units)
+  prove offers.sum(offer => live_in(offer.lot, offer.weight.units))
+    == live_in(first.lot, first.weight.units)
+      + rest.sum(offer => live_in(offer.lot, offer.weight.units))
+  prove offers.sum(offer => offer.weight.units) <= most_milligrams
+  prove every offer in offers { offer.cost.units <= 5 * offer.weight.units } by {
+    prove is_ordinary_lot(species, offer.lot)
+    prove offer.weight.units * offer.per_kg.units <= offer.weight.units * 5_000_000
+  }
+
+  sum_le(offers, offer => offer.cost.units, offer => 5 * offer.weight.units)
 }
 
 proof fn bag_fits(lines: [Line], catalog: Catalog, request: Request, today: Date) {
@@ -97,14 +161,15 @@ proof fn bag_fits(lines: [Line], catalog: Catalog, request: Request, today: Date
   prove lines.size <= 10_000
 
   prove every line in lines {
-    line.offers[0].weight.units <= most_milligrams and line.cost.units <= most_cents
+    0 <= line.offers.sum(offer => offer.weight.units) <= most_milligrams
+      and line.cost.units <= most_cents
   } by {
     if request.mix.get(line.species) is some(share)
         and catalog.species.get(line.species) is some(species) {
-      offer_fits(species, line.offers[0].lot, line.offers[0].weight, line.live_seeds, today)
+      offers_fit(line.offers, species, line.live_seeds, today)
     }
   }
 
-  sum_bounds(lines, line => line.offers[0].weight.units, 0, most_milligrams)
+  sum_bounds(lines, line => line.offers.sum(offer => offer.weight.units), 0, most_milligrams)
   sum_bounds(lines, line => line.cost.units, 0, most_cents)
 }

@@ -1,13 +1,20 @@
 // Fills a species from the lots that are in stock. A plan empties some lots that are too short to
 // supply it alone, and finishes with one other lot.
+part plan_facts
+
 import time { Date }
-import ./catalog { Species }
+import ./catalog { Lot, Species }
+import ./prices { cents_for }
 import ./offers {
-  Offer, Pick, are_in_order, are_just_enough, cheapest, costs_at_least, is_sound, wins_ties,
+  Offer, Pick, are_in_order, are_just_enough, cheapest, costs_at_least, covers, fills, is_cheapest,
+  is_no_better, is_priced, is_sound, wins_ties,
 }
-import ./stock { has_enough, never_runs_out, sellable, stock_value }
+import ./stock {
+  can_be_sold, counted_stock, is_in_stock, live_in, live_on_hand, lot_value, has_enough,
+  never_runs_out, sellable, stock_value,
+}
 import ./units { Grams, Money, Price, SeedCount, Stock, Weight }
-import ./weighing { LivePart, LiveWeight, live_weight_of }
+import ./weighing { LivePart, LiveWeight, live_weight_of, supplies }
 
 // Whether the offers fill the need, for a total of `cents` that no single lot would beat.
 pub spec fn is_good_fill(
@@ -29,8 +36,7 @@ pub spec fn is_good_fill(
 // Whether no lot can fill the need at a weight and a cost that fit in 64 bits, although one never
 // runs out, or else the stock is worth more than 64 bits hold.
 pub spec fn is_too_large_to_fill(species: Species, seeds: Int, today: Date) -> Bool {
-  costs_at_least(Int.max_value() + 1, species, seeds, today)
-    and (never_runs_out(species, today) or stock_value(species, today) > Int.max_value())
+  costs_at_least(Int.max_value() + 1, species, seeds, today) and not is_modest(species, today)
 }
 
 // A lot that has an increment in stock, but can't supply the species alone. `weight` is all that
@@ -38,6 +44,12 @@ pub spec fn is_too_large_to_fill(species: Species, seeds: Int, today: Date) -> B
 data ShortLot { position: Size, weight: Weight, per_kg: Price, part: LivePart, valid_through: Date }
 
 fn short_lot(species: Species, position: Size, wanted: LiveWeight, today: Date) -> ShortLot? {
+  proved require position < species.lots.size
+  claim (result is not none) == is_short(species, species.lots[position], wanted, today)
+  claim if result is some(short) {
+    short.position == position and is_whole_stock(short, species, today)
+  }
+
   lot = species.lots[position]
   weight = try Weight.of(sellable(try lot.stock_grams, species.increment_grams))
   part = lot.live_part()
@@ -55,8 +67,20 @@ fn ShortLot.ranks_before(self, other: ShortLot) -> Bool {
 // Returns the short lots, with the lowest price per live seed first. A tie goes to the test that
 // expires first, and then to the lot that's listed first.
 fn ranked_short_lots(species: Species, wanted: LiveWeight, today: Date) -> List<ShortLot> {
+  claim are_whole_stocks(result, species, today)
+  claim every position, lot in species.lots {
+    if is_short(species, lot, wanted, today) { result.any(short => short.position == position) }
+  }
+
   var lots = List<ShortLot>()
   for position in 0..species.lots.size {
+    invariant are_whole_stocks(lots, species, today) and lots.all(lot => lot.position < position)
+    invariant every done in 0..position {
+      if is_short(species, species.lots[done], wanted, today) {
+        lots.any(short => short.position == done)
+      }
+    }
+
     if short_lot(species, position, wanted, today) is some(lot) { lots.push(lot) }
   }
 
@@ -70,8 +94,31 @@ data Plan { picks: List<Pick>, cost: Price }
 // Charges each lot by itself. `weights` has an item for each of the species' lots, as it does
 // below. Returns none if the cost is too large for Money.
 fn charge(species: Species, weights: [Stock]) -> Plan? {
+  proved require weights.size == species.lots.size
+  claim if result is none { cents_of(species, weights) > Int.max_value() }
+  claim if result is some(plan) {
+    are_rising(plan.picks)
+      and plan.picks.all(pick => is_priced(pick, species) and pick.weight == weights[pick.position])
+      and plan.cost.units == plan.picks.sum(pick => pick.cost.units)
+      and live_picked(species, plan.picks) == live_of(species, weights)
+  }
+
   var picks = List<Pick>()
   for position, lot in species.lots {
+    invariant are_rising(picks)
+    invariant every pick in picks {
+      pick.position < position
+        and is_priced(pick, species)
+        and pick.weight == weights[pick.position]
+    }
+
+    invariant live_picked(species, picks)
+      == range_list(0, position).sum(index => live_at(species, index, weights[index]))
+    invariant picks.sum(pick => pick.cost.units)
+      == range_list(0, position).sum(index => cents_at(species, index, weights[index]))
+
+    prove cents_at(species, position, weights[position]) <= cents_of(species, weights)
+
     weight = Weight.of(weights[position]) else continue
     picks.push(Pick { position, weight, cost: try lot.price.cost_of(weight) })
   }
@@ -80,15 +127,56 @@ fn charge(species: Species, weights: [Stock]) -> Plan? {
   Plan { picks, cost: Money.units(cents) }
 }
 
+// Returns what's left of the lot's weight once every increment that's spare has gone back.
+fn ShortLot.trimmed(self, increment: Weight, spare: LiveWeight) -> Stock {
+  proved require @part > 0 and @weight.units % increment.units == 0
+  claim result <= @weight and result.units % increment.units == 0
+  claim (@weight.units - result.units) * @part <= spare
+  claim result == 0 or spare - (@weight.units - result.units) * @part < increment.units * @part
+
+  steps = min(spare / (i128(increment.units) * @part), @weight.units / increment.units)
+  @weight - Grams.units(Int(steps) * increment.units)
+}
+
 // From the last emptied lot to the first, puts back every increment that the surplus covers.
 fn put_back(species: Species, emptied: [ShortLot], edit weights: [Stock], surplus: LiveWeight) {
-  step = species.increment_grams.units
+  proved require are_apart(emptied)
+    and weights.size == species.lots.size
+    and are_weighable(species, weights)
+  proved require every lot in emptied {
+    lot.position < weights.size
+      and weights[lot.position] == lot.weight
+      and lot.part == species.lots[lot.position].live_part()
+      and lot.part > 0
+  }
+
+  claim if emptied.is_empty() { weights == old weights }
+  claim are_weighable(species, weights)
+    and every index, weight in weights { weight <= (old weights)[index] }
+  claim 0 <= live_of(species, old weights) - live_of(species, weights) <= surplus
+  claim every lot in emptied {
+    weights[lot.position] == 0
+      or surplus - (live_of(species, old weights) - live_of(species, weights))
+        < live_at(species, lot.position, species.increment_grams)
+  }
+
   var spare = surplus
-  for lot in reverse emptied {
-    live_per_step = i128(step) * lot.part
-    steps = min(spare / live_per_step, lot.weight.units / step)
-    weights[lot.position] = lot.weight - Grams.units(Int(steps) * step)
-    spare -= steps * live_per_step
+  for rank, lot in reverse emptied {
+    invariant are_weighable(species, weights) and (rank < emptied.size or weights == old weights)
+    invariant every index, weight in weights { weight <= (old weights)[index] }
+    invariant spare <= surplus
+      and live_of(species, old weights) - live_of(species, weights) == surplus - spare
+    invariant every left in 0..rank { weights[emptied[left].position] == emptied[left].weight }
+    invariant every done in rank..emptied.size {
+      weights[emptied[done].position] == 0
+        or spare < live_at(species, emptied[done].position, species.increment_grams)
+    }
+
+    spec before = weights
+    kept = lot.trimmed(species.increment_grams, spare)
+    weights[lot.position] = kept
+    spare -= i128((lot.weight - kept).units) * lot.part
+    proof one_weight_differs(species, before, weights, lot.position)
   }
 }
 
@@ -100,26 +188,111 @@ fn finish(
   missing: LiveWeight,
   today: Date,
 ) -> Plan? {
+  proved require is_emptying(emptied, species, weights, today) and missing > 0
+  claim if result is some(plan) {
+    is_good_plan(plan, species, live_of(species, old weights) + missing, today)
+  }
+
+  claim if emptied.is_empty() { beats_single_lots(result, species, missing, today) }
+  claim if emptied.is_empty() and result is some(plan) { plan.picks.size == 1 }
+  claim if result is none and is_modest(species, today) {
+    none_can_finish(species, old weights, missing, today)
+  }
+
+  prove every index, lot in species.lots {
+    weights[index] == 0 or can_take(species, lot, weights[index], today)
+  } by {
+    if weights[index] > 0 {
+      whole_stock_can_be_taken(species, lot, weights[index], today)
+    }
+  }
+
+  prove every lot in species.lots {
+    if is_modest(species, today) and missing <= live_in(lot, counted_stock(species, lot, today)) {
+      any weight: Weight {
+        covers(species, lot, weight, missing, today)
+          and cents_for(lot.price, weight) <= Int.max_value()
+      }
+    }
+  } by {
+    modest_stock_covers(species, lot, missing, today)
+  }
+
+  spec before = weights
   last = try cheapest(species, weights, missing, today)
   weights[last.position] = last.weight
+  proof one_weight_differs(species, before, weights, last.position)
   surplus = i128(last.weight.units) * species.lots[last.position].live_part() - missing
   put_back(species, emptied, edit weights, surplus)
-  charge(species, weights)
+  prove if is_modest(species, today) { cents_of(species, weights) <= Int.max_value() } by {
+    modest_stock_has_a_price(species, weights, today)
+  }
+
+  prove if emptied.is_empty() { cents_of(species, weights) == last.cost.units } by {
+    nothing_taken(species, before)
+  }
+
+  plan = charge(species, weights)
+  prove if emptied.is_empty() {
+    plan is some(single) and single.picks == [last] and single.cost == last.cost
+  } by {
+    nothing_taken(species, before)
+    prove plan is some(single) and single.picks.size > 0 and single.picks.all(pick => pick == last)
+    prove plan is some(single)
+      and single.picks[0].position == single.picks[single.picks.size - 1].position
+  }
+
+  plan
 }
 
 // Of two plans that cost the same, it takes the one that empties fewer lots.
 fn cheapest_plan(species: Species, wanted: LiveWeight, today: Date) -> Plan? {
+  proved require wanted > 0
+  claim beats_single_lots(result, species, wanted, today)
+  claim if result is some(plan) { is_good_plan(plan, species, wanted, today) }
+  claim if result is some(plan) {
+    plan.picks.size == 1 or species.lots.any(lot => lot.stock_grams is not none)
+  }
+
+  claim if result is none and is_modest(species, today) { live_on_hand(species, today) < wanted }
+
   short_lots = ranked_short_lots(species, wanted, today)
   var weights = List<Stock>.filled(species.lots.size, 0), missing = wanted
+  proof nothing_taken(species, weights)
   var best = finish(species, [], weights, missing, today)
   for rank, lot in short_lots {
+    invariant is_emptying(short_lots[..rank], species, weights, today)
+    invariant 0 < missing <= wanted and live_of(species, weights) + missing == wanted
+    invariant beats_single_lots(best, species, wanted, today)
+    invariant if best is some(plan) {
+      is_good_plan(plan, species, wanted, today) and (rank > 0 or plan.picks.size == 1)
+    }
+
+    invariant if best is none and is_modest(species, today) {
+      none_can_finish(species, weights, missing, today)
+    }
+
     held = i128(lot.weight.units) * lot.part
     if held >= missing { break }
+    spec before = weights
     weights[lot.position] = lot.weight
+    proof one_weight_differs(species, before, weights, lot.position)
     missing -= held
     plan = finish(species, short_lots[..=rank], copy weights, missing, today) else continue
     if best is some(earlier) and earlier.cost <= plan.cost { continue }
     best = plan
+  }
+
+  prove if best is none and is_modest(species, today) { live_on_hand(species, today) < wanted } by {
+    prove every index, lot in species.lots {
+      live_in(lot, counted_stock(species, lot, today)) == live_at(species, index, weights[index])
+    }
+
+    sum_same(
+      range_list(0, weights.size),
+      index => live_at(species, index, weights[index]),
+      index => live_in(species.lots[index], counted_stock(species, species.lots[index], today)),
+    )
   }
 
   best
@@ -132,6 +305,18 @@ pub fn fill(species: Species, seeds: SeedCount, today: Date) -> (List<Offer>, Pr
     is_too_large_to_fill(species, seeds, today)
   }
 
-  plan = try cheapest_plan(species, live_weight_of(seeds, species.seeds_per_gram), today)
-  (plan.picks.map(pick => pick.offer(species)), plan.cost)
+  wanted = live_weight_of(seeds, species.seeds_per_gram)
+  best = cheapest_plan(species, wanted, today)
+  prove every lot in species.lots {
+    every weight: Weight {
+      if fills(species, lot, weight, seeds, today) { covers(species, lot, weight, wanted, today) }
+    }
+  } by {
+    filling_covers(species, lot, weight, seeds, wanted, today)
+  }
+
+  plan = try best
+  used = plan.picks.map(pick => pick.offer(species))
+  proof offers_fill(plan, used, species, seeds, wanted, today)
+  (used, plan.cost)
 }

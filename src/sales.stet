@@ -6,6 +6,8 @@ import ./units { Grams }
 
 // The milligrams of this lot among the ingredients.
 pub spec fn weight_among(items: [Ingredient], species: Name, lot: Name) -> Int {
+  claim result >= 0
+
   items.sum(item => if item.species == species and item.lot == lot { item.weight.units } else { 0 })
 }
 
@@ -48,9 +50,29 @@ pub spec fn is_lowered(after: Catalog, before: Catalog, bag: Label) -> Bool {
 // Weights by species and lot.
 type Sold = Map<(Name, Name), Grams>
 
+spec fn sold_of(sold: Sold, species: Name, lot: Name) -> Int {
+  (sold.get((species, lot)) else 0).units
+}
+
+spec fn is_tally(sold: Sold, items: [Ingredient]) -> Bool {
+  every species: Name {
+    every lot: Name {
+      sold_of(sold, species, lot) == weight_among(items, species, lot)
+    }
+  }
+}
+
 fn weights_sold(bag: Label) -> Sold {
+  claim never panics
+  claim is_tally(result, bag.ingredients)
+
   var sold = Sold()
-  for item in bag.ingredients {
+  for index, item in bag.ingredients {
+    invariant is_tally(sold, bag.ingredients[..index])
+
+    spec done = bag.ingredients[..index]
+    prove weight_among(done, item.species, item.lot) <= done.sum(other => other.weight.units)
+    prove done.sum(other => other.weight.units) + item.weight.units <= bag.net_weight.units
     sold.get_or_insert((item.species, item.lot), 0) += item.weight
   }
 
@@ -58,25 +80,52 @@ fn weights_sold(bag: Label) -> Sold {
 }
 
 fn lowered_lot(lot: Lot, weight: Grams) -> Lot {
+  proved require weight >= 0 and is_in_stock(lot, weight.units)
+  claim never panics
+  claim is_lot_lowered(result, lot, weight.units)
+
   had = lot.stock_grams else return lot
   Lot { ..lot, stock_grams: had - weight }
 }
 
 fn lowered_species(species: Species, name: Name, sold: Sold) -> Species {
+  proved require every lot in species.lots {
+    sold_of(sold, name, lot.id) >= 0 and is_in_stock(lot, sold_of(sold, name, lot.id))
+  }
+
+  claim never panics
+  claim result.seeds_per_gram == species.seeds_per_gram
+    and result.increment_grams == species.increment_grams
+  claim result.lots.size == species.lots.size and every index, lot in species.lots {
+    is_lot_lowered(result.lots[index], lot, sold_of(sold, name, lot.id))
+  }
+
   lots = species.lots.map(lot => lowered_lot(lot, sold.get((name, lot.id)) else 0))
+  prove lots.map(lot => lot.id) == species.lots.map(lot => lot.id)
   Species { ..species, lots }
 }
 
 pub fn catalog_after(catalog: Catalog, bag: Label) -> Catalog {
   proved require is_within_stock(bag, catalog)
+  claim never panics
   claim is_lowered(result, catalog, bag)
 
-  // This builds a new Catalog, since each edit of one would check all its names again.
+  // This edits a copy of the Map, since each edit of a Catalog would check all its names again.
   sold = weights_sold(bag)
-  species = Map<Name, Species>.of(
-    catalog.species.keys(),
-    name => (name, lowered_species(catalog.species[name], name, sold)),
-  )
+  var species = catalog.species
+  for name, listed in catalog.species {
+    invariant species.keys() == catalog.species.keys()
+    invariant every done, before in catalog.species {
+      _rest.has(done)
+        or (species.get(done) is some(after) and is_species_lowered(after, before, done, bag))
+    }
+
+    prove every lot in listed.lots {
+      sold_of(sold, name, lot.id) == weight_among(bag.ingredients, name, lot.id)
+    }
+
+    species[name] = lowered_species(listed, name, sold)
+  }
 
   Catalog { ..catalog, species }
 }

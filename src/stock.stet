@@ -31,11 +31,15 @@ pub spec fn live_on_hand(species: Species, today: Date) -> Int {
   species.lots.sum(lot => live_in(lot, counted_stock(species, lot, today)))
 }
 
-// What the counted stock would cost, in cents, with no breaks.
+// What the lot's counted stock would cost, in cents, with no breaks.
+pub spec fn lot_value(species: Species, lot: Lot, today: Date) -> Int {
+  claim result >= 0
+
+  (counted_stock(species, lot, today) * lot.price.per_kg.units + 500_000) / 1_000_000
+}
+
 pub spec fn stock_value(species: Species, today: Date) -> Int {
-  species.lots.sum(
-    lot => (counted_stock(species, lot, today) * lot.price.per_kg.units + 500_000) / 1_000_000
-  )
+  species.lots.sum(lot => lot_value(species, lot, today))
 }
 
 pub spec fn never_runs_out(species: Species, today: Date) -> Bool {
@@ -69,7 +73,14 @@ pub fn too_few_on_hand(species: Species, seeds: SeedCount, today: Date) -> Int? 
 
   wanted = live_weight_of(seeds, species.seeds_per_gram)
   var live: LiveWeight = 0
-  for lot in species.lots {
+  for index, lot in species.lots {
+    invariant live < wanted
+      and live
+        == species.lots[..index].sum(done => live_in(done, counted_stock(species, done, today)))
+    invariant species.lots[..index].all(
+      done => not can_be_sold(done, today) or done.stock_grams is not none
+    )
+
     if not lot.is_usable(today) { continue }
     stock = lot.stock_grams else return none
     held = i128(sellable(stock, species.increment_grams).units) * lot.live_part()
