@@ -3,13 +3,12 @@
 import time { Date }
 import ./catalog { Catalog, Lot, Species }
 import ./offers { Offer, are_just_enough, costs_at_least, fills, is_sound }
-import ./plans { is_too_large_to_fill }
 import ./prices { cents_for }
 import ../seedmix {
   Line, is_bag_too_large, is_best_mix, is_share_too_large, is_too_large, is_unavailable, quote,
 }
 import ./request { Request, Share, is_asked_for }
-import ./stock { can_be_sold, has_enough, live_in, never_runs_out, stock_value }
+import ./stock { can_be_sold, has_enough, live_in, stock_value }
 import ./units { Grams, SeedCount, Weight }
 
 pub proof fn ordinary_order_is_priced(catalog: Catalog, request: Request, today: Date) {
@@ -93,7 +92,6 @@ proof fn share_fits(species: Species, share: Share, request: Request, today: Dat
   // Any lot that never runs out will do, at the least weight of it that's enough.
   seeds = seeds_asked(request, share)
   prove is_asked_for(request, share, seeds) and 1 <= seeds <= most_seeds
-  prove never_runs_out(species, today) or not is_too_large_to_fill(species, seeds, today)
   if species.lots.first_where(lot => can_be_sold(lot, today) and lot.stock_grams is none)
       is some(lot) {
     step = species.increment_grams.units
@@ -129,11 +127,6 @@ proof fn offers_fit(offers: [Offer], species: Species, seeds: Int, today: Date) 
     offer => live_in(offer.lot, offer.weight.units),
     offer => species.seeds_per_gram.units * live_in(offer.lot, offer.weight.units),
   )
-  sum_le(
-    rest,
-    offer => least * offer.weight.units,
-    offer => species.seeds_per_gram.units * live_in(offer.lot, offer.weight.units),
-  )
   prove least * rest.sum(offer => offer.weight.units)
     <= species.seeds_per_gram.units * rest.sum(offer => live_in(offer.lot, offer.weight.units))
   prove first.weight.units >= step
@@ -141,10 +134,6 @@ proof fn offers_fit(offers: [Offer], species: Species, seeds: Int, today: Date) 
     <= species.seeds_per_gram.units * live_in(first.lot, first.weight.units - step)
   prove offers.sum(offer => offer.weight.units)
     == first.weight.units + rest.sum(offer => offer.weight.units)
-  prove offers.sum(offer => live_in(offer.lot, offer.weight.units))
-    == live_in(first.lot, first.weight.units)
-      + rest.sum(offer => live_in(offer.lot, offer.weight.units))
-  prove offers.sum(offer => offer.weight.units) <= most_milligrams
   prove every offer in offers { offer.cost.units <= 5 * offer.weight.units } by {
     prove is_ordinary_lot(species, offer.lot)
     prove offer.weight.units * offer.per_kg.units <= offer.weight.units * 5_000_000

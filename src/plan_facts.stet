@@ -75,12 +75,6 @@ proof fn one_weight_differs(species: Species, before: [Stock], after: [Stock], a
   sum_differs_at(
     range_list(0, before.size),
     at,
-    index => live_at(species, index, before[index]),
-    index => live_at(species, index, after[index]),
-  )
-  sum_differs_at(
-    range_list(0, before.size),
-    at,
     index => cents_at(species, index, before[index]),
     index => cents_at(species, index, after[index]),
   )
@@ -146,25 +140,14 @@ spec fn none_can_finish(species: Species, weights: [Stock], missing: Int, today:
   }
 }
 
-proof fn whole_stock_can_be_taken(species: Species, lot: Lot, weight: Weight, today: Date) {
-  require weight.units == counted_stock(species, lot, today)
-  claim can_take(species, lot, weight, today) and lot.live_part() > 0
-}
-
 proof fn costs_at_most_its_value(species: Species, lot: Lot, weight: Weight, today: Date) {
   require can_take(species, lot, weight, today), lot.stock_grams is not none
   claim cents_for(lot.price, weight) <= lot_value(species, lot, today)
-  prove weight.units <= counted_stock(species, lot, today)
 }
 
 proof fn modest_stock_has_a_price(species: Species, weights: [Stock], today: Date) {
   require is_modest(species, today), can_take_all(species, weights, today)
   claim cents_of(species, weights) <= Int.max_value()
-  prove every index, lot in species.lots {
-    cents_at(species, index, weights[index]) <= lot_value(species, lot, today)
-  } by {
-    if weights[index] > 0 { costs_at_most_its_value(species, lot, weights[index], today) }
-  }
 
   sum_le(
     range_list(0, weights.size),
@@ -184,21 +167,7 @@ proof fn modest_stock_covers(species: Species, lot: Lot, missing: Int, today: Da
   steps = missing.ceil_div(step * lot.live_part())
   prove 0 < steps * step <= counted_stock(species, lot, today)
   weight: Weight = Grams.units(steps * step)
-  prove covers(species, lot, weight, missing, today)
   costs_at_most_its_value(species, lot, weight, today)
-  prove lot_value(species, lot, today) <= stock_value(species, today)
-}
-
-proof fn filling_covers(
-  species: Species,
-  lot: Lot,
-  weight: Weight,
-  seeds: SeedCount,
-  wanted: Int,
-  today: Date,
-) {
-  require is_least_for(wanted, species, seeds), fills(species, lot, weight, seeds, today)
-  claim covers(species, lot, weight, wanted, today)
 }
 
 spec fn is_least_for(wanted: Int, species: Species, seeds: Int) -> Bool {

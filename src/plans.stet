@@ -4,13 +4,13 @@ part plan_facts
 
 import time { Date }
 import ./catalog { Lot, Species }
-import ./prices { cents_for }
 import ./offers {
-  Offer, Pick, are_in_order, are_just_enough, cheapest, costs_at_least, covers, fills, is_cheapest,
-  is_no_better, is_priced, is_sound, wins_ties,
+  Offer, Pick, are_in_order, are_just_enough, cheapest, costs_at_least, covers, fills, is_no_better,
+  is_priced, is_sound, wins_ties,
 }
+import ./prices { cents_for }
 import ./stock {
-  can_be_sold, counted_stock, is_in_stock, live_in, live_on_hand, lot_value, has_enough,
+  can_be_sold, counted_stock, has_enough, is_in_stock, live_in, live_on_hand, lot_value,
   never_runs_out, sellable, stock_value,
 }
 import ./units { Grams, Money, Price, SeedCount, Stock, Weight }
@@ -162,8 +162,6 @@ fn put_back(species: Species, emptied: [ShortLot], edit weights: [Stock], surplu
 
   var spare = surplus
   for rank, lot in reverse emptied {
-    invariant are_weighable(species, weights) and (rank < emptied.size or weights == old weights)
-    invariant every index, weight in weights { weight <= (old weights)[index] }
     invariant spare <= surplus
       and live_of(species, old weights) - live_of(species, weights) == surplus - spare
     invariant every left in 0..rank { weights[emptied[left].position] == emptied[left].weight }
@@ -201,10 +199,6 @@ fn finish(
 
   prove every index, lot in species.lots {
     weights[index] == 0 or can_take(species, lot, weights[index], today)
-  } by {
-    if weights[index] > 0 {
-      whole_stock_can_be_taken(species, lot, weights[index], today)
-    }
   }
 
   prove every lot in species.lots {
@@ -236,8 +230,6 @@ fn finish(
   prove if emptied.is_empty() {
     plan is some(single) and single.picks == [last] and single.cost == last.cost
   } by {
-    nothing_taken(species, before)
-    prove plan is some(single) and single.picks.size > 0 and single.picks.all(pick => pick == last)
     prove plan is some(single)
       and single.picks[0].position == single.picks[single.picks.size - 1].position
   }
@@ -263,6 +255,8 @@ fn cheapest_plan(species: Species, wanted: LiveWeight, today: Date) -> Plan? {
   for rank, lot in short_lots {
     invariant is_emptying(short_lots[..rank], species, weights, today)
     invariant 0 < missing <= wanted and live_of(species, weights) + missing == wanted
+
+    // The first plan is the best single lot, and only a cheaper one replaces it.
     invariant beats_single_lots(best, species, wanted, today)
     invariant if best is some(plan) {
       is_good_plan(plan, species, wanted, today) and (rank > 0 or plan.picks.size == 1)
@@ -311,8 +305,6 @@ pub fn fill(species: Species, seeds: SeedCount, today: Date) -> (List<Offer>, Pr
     every weight: Weight {
       if fills(species, lot, weight, seeds, today) { covers(species, lot, weight, wanted, today) }
     }
-  } by {
-    filling_covers(species, lot, weight, seeds, wanted, today)
   }
 
   plan = try best
