@@ -1,5 +1,6 @@
 #!/bin/sh
 # Prices the largest mix there can be, 10,000 species at 0.01% each, with 20 lots of each.
+# Then sells it from a stock that takes half of those lots.
 set -eu
 
 scratch=$(mktemp -d)
@@ -30,3 +31,11 @@ awk 'BEGIN {
 "$PROGRAM" catalog request --date 2027-01-07 > out
 grep -Eq '^Price +100005\.00$' out
 grep -Eq '^Net weight +10000000\.000 g$' out
+
+# Each species takes 100 g of each of its ten cheapest lots, at 10.00 to 19.00, which is 14.50.
+sed 's/"price"/"stock_grams": 100, &/' catalog > stocked
+timeout 60 "$PROGRAM" stocked request --date 2027-01-07 --sell > out
+grep -Eq '^Price +145005\.00$' out
+grep -Eq '^Net weight +10000000\.000 g$' out
+[ "$(grep -c '"stock_grams": 0.000' stocked)" = 100000 ]
+[ "$(grep -c '"stock_grams": 100.000' stocked)" = 100000 ]
