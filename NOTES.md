@@ -1,7 +1,7 @@
 # Notes
 
 ## Open questions
-None.
+- **What if the disk fails after the new catalog has taken the old one's place?** A sale that can't be saved should leave the file as it was. But undoing this one could erase a sale that has followed it, and so sell the same seed twice. It's left, no quote is printed, the exit is 3, and the message says that the sale may have been recorded.
 
 ## Rules that must always hold
 1. A species' lots together supply at least the live seed that I asked for.
@@ -14,7 +14,7 @@ None.
 8. The costs and the fee on my bill add up to its price, and my label describes my meadow and my bag.
 9. No bag holds more of a lot than is in stock.
 10. After a sale, each stocked lot's remainder plus its weight on the label is exactly what it had. Every other value in the catalog is kept, and so is the order of species and lots.
-11. A quote changes nothing, and nor does a sale that's refused or can't be saved. A sale is saved before it's printed, and simultaneous sales act as if one came after the other.
+11. A quote changes nothing, and nor does a sale that's refused or can't be saved, apart from the open question above. A sale is saved before it's printed, and simultaneous sales act as if one came after the other.
 
 ## Other rules
 - A weight isn't raised to reach a quantity break. So a bag just under a break can cost more than a slightly larger one: the example mix costs 112.00 for 528 m², and 104.84 for 533 m².
@@ -24,6 +24,9 @@ None.
 - Of two lots that cost the same, the one whose test expires first is chosen, and then the one listed first. Short lots with the same price per live seed are ranked in that way too.
 - A lot that's emptied and then wholly put back has no row on the bill or the label.
 - A lot's stock is lowered only by its weight on the label, so a remainder of less than one increment stays in the catalog.
+- A plan whose cost doesn't fit in 64 bits is passed over, as a lot is.
+- Every sale rewrites the catalog, even if no lot in it has stock. Numbers get all their decimal places, and a lot without breaks gets `"breaks": []`.
+- A sale that's refused or has bad input exits with 1 or 2, even if the catalog couldn't have been saved.
 - A `stock_grams` of null is refused, and isn't taken for a lot that never runs out.
 - A lot whose test is dated after the day of the sale isn't chosen, nor is one with no live seed.
 - The blending fee is charged on every bag, even one of a single species.
@@ -31,5 +34,5 @@ None.
 - A catalog is refused if it lists a species twice, or a lot twice in one species, if a quantity break raises the price or contradicts another, if a test expires before its date, or if a name is blank or has control characters.
 - Those checks go by how a name reads. They ignore invisible characters, stray spaces and how an accent was typed, so "LB-26 " repeats "LB-26". Case counts, and so does the alphabet of a letter that looks like another's.
 - The label's percentages are rounded so that they add up to 100.00, and each is less than 0.01% from exact. So two equal weights can differ by 0.01%, and a trace can show as 0.00%.
-- There's no upper limit on an order, except that its seeds, milligrams and cents have to fit in 64 bits. One that doesn't is refused as too large. A dearer lot isn't chosen to make the net weight fit.
+- There's no upper limit on an order, except that its seeds, milligrams and cents have to fit in 64 bits. One that doesn't is refused as too large, and seeds that don't fit are refused in that way whatever the stock. A dearer lot isn't chosen to make the net weight fit.
 - If several species can't be supplied, the refusal is about the first of them in the request.

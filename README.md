@@ -5,9 +5,22 @@ A library that prices a custom meadow seed mix, and a small command that drives 
 1. The live seeds wanted are area × seeding rate × the species' share.
 2. A lot's weight is those seeds ÷ (seeds per gram × purity × germination), rounded up to the species' weighing increment.
 3. Its cost is that weight at the best rate that it reaches, to the nearest cent, with a half rounded up.
-4. Of the lots with a current germination test, the one that costs least is chosen.
+4. Of the lots with a current germination test and enough in stock, the one that costs least is chosen, unless the species is split as below.
 
 The price is those costs plus a blending fee. If any species can't be supplied, the whole mix is refused.
+
+## Stock
+
+A lot may have `stock_grams`, and never runs out without it. Only whole increments of stock can be sold. A lot is *short* if it has an increment in stock, but can't supply the species alone.
+
+1. Short lots are ranked by price per live seed, at the rate that their sellable stock reaches.
+2. There's a plan for each k from 0 up. It empties the first k short lots, and finishes with the cheapest other lot that has enough for the seeds still wanted.
+3. From the last emptied lot to the first, every increment that the plan can spare is put back.
+4. Each lot is charged by itself, with the breaks that its own weight reaches. The cheapest plan wins, and on a tie the lowest k.
+
+Only those plans are tried, so another split may be slightly cheaper. Each lot that's used has its own row on the bill and the label. A species with too little in all is refused, as in `not enough "Little bluestem" in stock: 120000 live seeds wanted, 89570 on hand`.
+
+The time grows with the square of a species' short lots. 1,000 take about 0.01 s, and 20,000 about 2 s.
 
 ## The command
 
@@ -31,11 +44,15 @@ That prints the bill, and then the bag label:
     Net weight                 453.900 g
     Sell by 2027-07-31
 
-`--date` is the day of the sale, which is today in the local time zone if it's left out. The command exits with 1 if the mix is refused, 2 for a wrong argument or file, and 3 if output was lost.
+`--date` is the day of the sale, which is today in the local time zone if it's left out.
+
+A quote changes nothing. With `--sell`, the command first saves the catalog with each lot's stock lowered by its weight on the label, and then prints the same quote. Emptied lots stay listed, and every other value is kept, in an indented layout. Sales that run at the same time on one machine take turns. An editor doesn't, so don't save the catalog from one that opened it before a sale.
+
+The command exits with 1 if the mix is refused, and 2 for a wrong argument or file. It exits with 3 if a sale couldn't be saved or output was lost, and the message then says whether the sale was recorded. If the disk fails at the very end of the save, it says that the sale may have been, so check the stock before you sell again.
 
 ## The inputs
 
-Start from [example/catalog.json](example/catalog.json) and [example/request.json](example/request.json). Every field but `breaks` is required, and an unknown one is refused.
+Start from [example/catalog.json](example/catalog.json) and [example/request.json](example/request.json). Every field but `breaks` and `stock_grams` is required, and an unknown one is refused.
 
 | Field | Meaning | Decimal places |
 |-|-|-|
@@ -47,6 +64,7 @@ Start from [example/catalog.json](example/catalog.json) and [example/request.jso
 | `increment_grams` | The step in which the species is weighed | 3 |
 | `purity`, `germination` | The lot's test results, as percentages | 2 |
 | `tested_on`, `valid_through` | The first and last days on which the lot can be sold | |
+| `stock_grams` | How much of the lot there is, which is 0 or more | 3 |
 | `per_kg` | The price of a kilogram of bulk seed | 2 |
 | `breaks`, `from_grams` | From this weight up, the break's `per_kg` applies to the whole weight | 3 |
 
@@ -70,34 +88,44 @@ pub fn price_tag(catalog_json: Str, today: Date) -> Text {
 }
 ```
 
-A quote has `lines`, `blending_fee`, `price` and `label`, and `bill()` and `label.text()` print them. `quote` can fail with `unknown_species(name)`, `no_usable_lot(name)` or `too_large`.
+A quote has `lines`, `blending_fee`, `price` and `label`, and `bill()` and `label.text()` print them. Each line is a species, with its `live_seeds`, its `cost`, and `offers` that give the `lot`, `weight`, `per_kg` and `cost` of each lot used. `quote` can fail with `unknown_species(name)`, `no_usable_lot(name)`, `not_enough(name, wanted, on_hand)` or `too_large`.
+
+`seedmix.sell` takes the same arguments and fails in the same ways. It returns the `quote` and the `catalog` after the sale, which is yours to save.
 
 ## What's proved, and what isn't
 
 Proved, of every quote that the library returns:
 
-- It has each requested species once, in the request's order. Each weight is a multiple of the species' increment and supplies at least the live seed requested, and one increment less wouldn't.
+- It has each requested species once, in the request's order, and each species' lots in the catalog's order. Each weight is a multiple of the species' increment. A species' lots together supply at least the live seed requested, and wouldn't with one increment less of any.
+- The bag holds no more of a lot than is in stock.
 - Every lot in it has a test that's current on the day of the sale, and the label's sell-by date is the first of their last valid days.
-- No other lot with a current test would cost less, for the least weighable amount of it that's enough. A tie goes to the test that expires first, and then to the lot listed first. This leaves out a lot whose weight in milligrams wouldn't fit in 64 bits.
-- Each cost is the weight at the best rate that it reaches, and the price is those costs plus the catalog's fee.
+- No species costs more than it would from a single lot with a current test and enough in stock, for the least weighable amount of it that's enough. A tie goes to a single lot, then to the test that expires first, and then to the lot listed first. This leaves out a lot whose weight in milligrams wouldn't fit in 64 bits. A species without stock figures comes from one lot.
+- Each lot's cost is its weight at the best rate that it reaches, and the price is those costs plus the catalog's fee.
 - The label has the request's area, and the species, lots, test results and weights that are charged for. Its weights add up to its net weight exactly.
 - The label's "Of bag" percentages add up to 100.00, and each is less than 0.01% from its own ingredient's part of the weight.
 
+Proved, of the library's `sell`:
+
+- It succeeds just when `quote` does, and gives the same quote.
+- Each stocked lot's remainder plus its weight on the label is exactly what it had. No other lot gains a stock figure, and nothing else in the catalog changes, including the order of species and lots.
+
 Proved, of when a mix gets a price:
 
-- It's refused only for a true reason: a requested species isn't in the catalog, or has no usable lot, or the mix is too large. Too large means that a species' seeds don't fit in 64 bits, or that none of its usable lots has a weight and a cost that do, or that the chosen lots' net weight or price doesn't.
-- An ordinary order always gets a price, however many species it has. That's up to 1 km², 10,000 seeds to the m² and a fee of 1,000,000.00. Each species has a usable lot and an increment of up to 100 kg, and each of its usable lots has at least 100 live seeds in a kilogram and costs up to 50,000.00 for it. These aren't limits of the library, and src/ordinary.stet has the proof.
-- `quote`, `bill()` and `label.text()` never panic. Running out of memory isn't covered.
+- It's refused only for a true reason: a requested species isn't in the catalog, or has no usable lot, or has too little stock, or the mix is too large. With too little stock, the seeds wanted and on hand are the true numbers.
+- Too large means that a species' seeds don't fit in 64 bits, or that the net weight or the price doesn't, for lots that meet the rules above. Or it means that no single lot can supply a species at a weight and a cost that fit, while one of its usable lots never runs out or their stock is worth more than 64 bits hold.
+- An ordinary order always gets a price, however many species it has. That's up to 1 km², 10,000 seeds to the m² and a fee of 1,000,000.00. Each species has enough in stock, any counted stock of it is worth up to 1,000,000,000,000.00, and it has an increment of up to 100 kg. Each of its usable lots has at least 100 live seeds in a kilogram and costs up to 50,000.00 for it. These aren't limits of the library, and src/ordinary.stet has the proof.
+- `quote`, `sell`, `bill()` and `label.text()` never panic. Running out of memory isn't covered.
 
 It's also proved that the check for a species or a lot that's listed twice compares every pair of names, and that the check on a price list passes just when no break raises the price or contradicts another. So every break is the rate charged at its own weight.
 
-The proofs stop at the values in a quote. Only tested:
+The proofs stop at the values in a quote and a sale. Only tested:
 
+- **Which split is chosen:** the rank of short lots, the lot that finishes, the order of putting back, and that the cheapest plan wins.
 - **The printed text.** On drawn mixes, every cell of the bill and the label is compared with a slow model. The printed costs and fee are added up to the printed price, and the printed weights to the net weight. The columns' layout is checked on examples only.
 - **Which refusal is given** when several species have a problem, and its wording.
-- **Reading JSON,** which names are refused, and which two read the same.
-- **The command,** including how it finds today's date, and that it doesn't panic.
+- **Reading and writing JSON,** which names are refused, and which two read the same.
+- **The command,** including how it finds today's date, and that it doesn't panic. `--sell` is tried with sales at the same time, and with a kill, a power cut and a failing disk at each step of the save.
 
-Whole quotes and refusals are also compared with that model, which shares no code with the library or its claims. The drawn mixes have 1 to 120 species, up to 5 lots of each and up to 4 breaks to a lot, and use every decimal place that the inputs allow. Scripts price the largest mix, of 10,000 species, and a species with very many lots or breaks. Another adds the library to a new project, and runs the example above there.
+Whole quotes, sales and refusals are also compared with that model, which shares no code with the library or its claims. The drawn mixes have 1 to 120 species, up to 11 lots of each, with and without stock, and up to 4 breaks to a lot, and use every decimal place that the inputs allow. Scripts price and sell the largest mix, of 10,000 species, and price a species with very many lots or breaks, and one with 1,000 short lots within a second. Another adds the library to a new project, and runs the example above there.
 
 Checked at run time: the inputs' ranges and rules, such as that the shares add up to 100. JSON that breaks one is refused with the reason, and building such a record in code panics. Each edit of a record checks it again, so fill a large Map or List first, and then put it in the catalog.
