@@ -113,7 +113,7 @@ Proved, of when a mix gets a price:
 
 - It's refused only for a true reason: a requested species isn't in the catalog, or has no usable lot, or has too little stock, or the mix is too large. With too little stock, the seeds wanted and on hand are the true numbers.
 - Too large means that a species' seeds don't fit in 64 bits, or that the net weight or the price doesn't, for lots that meet the rules above. Or it means that no single lot can supply a species at a weight and a cost that fit, while one of its usable lots never runs out or their stock is worth more than 64 bits hold.
-- An ordinary order always gets a price, however many species it has. That's up to 1 km², 10,000 seeds to the m² and a fee of 1,000,000.00. Each species has enough in stock, any counted stock of it is worth up to 1,000,000,000,000.00, and it has an increment of up to 100 kg. Each of its usable lots has at least 100 live seeds in a kilogram and costs up to 50,000.00 for it. These aren't limits of the library, and src/ordinary.stet has the proof.
+- An ordinary order always gets a price, however many species it has, unless memory runs out. Ordinary is up to 1 km², 10,000 seeds to the m² and a fee of 1,000,000.00. Each species has enough in stock, any counted stock of it is worth up to 1,000,000,000,000.00, and it has an increment of up to 100 kg. Each of its usable lots has at least 100 live seeds in a kilogram and costs up to 50,000.00 for it. These aren't limits of the library, and src/ordinary.stet has the proof.
 - `quote`, `sell`, `bill()` and `label.text()` never panic. Running out of memory isn't covered.
 
 It's also proved that the check for a species or a lot that's listed twice compares every pair of names, and that the check on a price list passes just when no break raises the price or contradicts another. So every break is the rate charged at its own weight.
