@@ -1,23 +1,28 @@
 # Notes
 
 ## Open questions
-- **What if the disk fails after the new catalog has taken the old one's place?** A sale that can't be saved should leave the file as it was. But undoing this one could erase a sale that has followed it, and so sell the same seed twice. It's left, no quote is printed, the exit is 3, and the message says that the sale may have been recorded.
+- **What if topping up would make the bag too heavy for 64 bits of milligrams?** That takes breaks at billions of tonnes of nearly free seed. Raising those rows would have an ordinary order refused, where it gets a price without `top_up`. So no row of that bag is raised.
 
 ## Rules that must always hold
 1. A species' lots together supply at least the live seed that I asked for.
-2. Each lot's weight is an amount that the scale can weigh, and no increment of any could be left out.
+2. Each lot's weight is an amount that the scale can weigh, and no increment of any could be left out, unless its species was topped up.
 3. I'm never sent seed whose germination test has expired.
-4. No species costs more than it would from any single lot with a current test and enough stock. The one exception is a lot that would weigh more than 64 bits of milligrams hold, which is 9 billion tonnes, and is passed over.
+4. No species costs more than the least weight that's enough would, from any single lot with a current test and enough stock. The one exception is a lot that would weigh more than 64 bits of milligrams hold, which is 9 billion tonnes, and is passed over.
 5. The ingredient weights on my label add up to the bag's net weight exactly.
 6. I pay for each lot in the bag, with every quantity break that its own weight reaches, and one blending fee. Nothing else.
 7. If current lots hold enough sellable seed of every species that I ask for, I get a price, unless the order is too large for 64 bits.
 8. The costs and the fee on my bill add up to its price, and my label describes my meadow and my bag.
 9. No bag holds more of a lot than is in stock.
 10. After a sale, each stocked lot's remainder plus its weight on the label is exactly what it had. Every other value in the catalog is kept, and so is the order of species and lots.
-11. A quote changes nothing, and nor does a sale that's refused or can't be saved, apart from the open question above. A sale is saved before it's printed, and simultaneous sales act as if one came after the other.
+11. A quote changes nothing, and nor does a sale that's refused or can't be saved, apart from a disk that fails at the very end, as below. A sale is saved before it's printed, and simultaneous sales act as if one came after the other.
+12. Topping up never changes which lots I get, never lowers a weight, and raises one only if that row then costs less.
+13. The grams added and the money saved are exactly the differences from the same request without `top_up`, in net weight and in price.
 
 ## Other rules
-- A weight isn't raised to reach a quantity break. So a bag just under a break can cost more than a slightly larger one: the example mix costs 112.00 for 528 m², and 104.84 for 533 m².
+- Without `top_up`, a weight isn't raised to reach a quantity break. So a bag just under a break can cost more than a slightly larger one: the example mix costs 112.00 for 528 m², and 104.84 for 533 m².
+- A break that falls between two increments is topped up to the heavier one, and is judged by what that weight costs. A break is passed over if that weight isn't in stock, or doesn't fit in 64 bits.
+- Topping up may add any amount of seed, and so change the bag's proportions, to save a cent.
+- A request that's refused without `top_up` is refused in the same way with it, even where topping up would bring its price within 64 bits.
 - No lot with any live seed is too poor to sell. One with 1% germination wins if it's cheap enough, and a purity that's typed as 0.85 is taken for 0.85%.
 - Rounding up may change a small meadow's proportions by any amount, and there's no least order.
 - A species' live seeds are rounded up to a whole seed before they're turned into a weight. The bill shows that count, and the bag may hold more.
@@ -26,6 +31,7 @@
 - A lot's stock is lowered only by its weight on the label, so a remainder of less than one increment stays in the catalog.
 - A plan whose cost doesn't fit in 64 bits is passed over, as a lot is.
 - Every sale rewrites the catalog, even if no lot in it has stock. Numbers get all their decimal places, and a lot without breaks gets `"breaks": []`.
+- If the disk fails after the new catalog has taken the old one's place, the sale isn't undone, since another may have followed it. No quote is printed, the exit is 3, and the message says that the sale may have been recorded.
 - A sale that's refused or has bad input exits with 1 or 2, even if the catalog couldn't have been saved.
 - A `stock_grams` of null is refused, and isn't taken for a lot that never runs out.
 - A lot whose test is dated after the day of the sale isn't chosen, nor is one with no live seed.
