@@ -65,11 +65,16 @@ pub spec fn cents_for(prices: PriceList, weight: Weight) -> Int {
 }
 
 // Returns none if the cost is too large for Money.
+pub fn cost_at(per_kg: Price, weight: Weight) -> Price? {
+  try per_kg.mul_div(weight.units, milligrams_per_kg, :half_up)
+}
+
+// Returns none if the cost is too large for Money.
 pub fn PriceList.cost_of(self, weight: Weight) -> Price? {
   claim match result {
     some(cost) => cost.units == cents_for(self, weight)
     none => cents_for(self, weight) > Int.max_value()
   }
 
-  try @rate_for(weight).mul_div(weight.units, milligrams_per_kg, :half_up)
+  cost_at(@rate_for(weight), weight)
 }
