@@ -13,6 +13,7 @@ import ./src/prices
 import ./src/request { is_asked_for }
 import ./src/sales { is_lowered, is_within_stock }
 import ./src/stock { falls_short, has_enough }
+import ./src/top_ups
 import ./src/units
 import ./src/within_stock { bag_is_within_stock }
 
@@ -50,11 +51,14 @@ pub type Area = units.Area
 // offer for each lot that's used, in the catalog's order, and `cost` is their total.
 pub data Line { species: Name, live_seeds: SeedCount, offers: List<Offer>, cost: Price }
 
+// `grams_added` and `money_saved` are what topping up did to the net weight and the price.
 pub type Quote {
   pub readonly lines: List<Line>,
   pub readonly blending_fee: Money,
   pub readonly price: Money,
   pub readonly label: Label,
+  pub readonly grams_added: Grams = 0,
+  pub readonly money_saved: Money = 0,
 }
   claim @price.units == @lines.sum(line => line.cost.units) + @blending_fee.units
   claim every line in @lines {
@@ -211,9 +215,18 @@ proof fn net_weight_by_lines(lines: [Line]) {
   if lines.size > 0 { net_weight_by_lines(lines[..lines.size - 1]) }
 }
 
-// Prices the mix for a sale on `today`. If any species can't be supplied, it fails with a Refusal
-// and doesn't price the rest, since that would be a different meadow.
-pub fn quote(catalog: Catalog, request: Request, today: Date) -> Quote fails Refusal {
+// Returns none if the price or the net weight is too large.
+fn Quote.of(take lines: List<Line>, blending_fee: Price, square_meters: Area) -> Quote? {
+  proof sum_bounds(lines, line => line.cost.units, 0, Int.max_value())
+  price = Money.units(try Int.of(lines.sum(line => i128(line.cost.units)) + blending_fee.units))
+  ingredients = lines.flat_map(line => line.ingredients())
+  prove ingredients == lines.flat_map(line => charged_for(line))
+  proof net_weight_by_lines(lines)
+  Quote { lines, blending_fee, price, label: try Label.of(square_meters, ingredients) }
+}
+
+// Prices the least seed that's enough, whatever the request says about topping up.
+fn plain_quote(catalog: Catalog, request: Request, today: Date) -> Quote fails Refusal {
   claim terminates
   claim never panics
   claim if succeeds { is_best_mix(result.lines, catalog, request, today) }
@@ -251,15 +264,33 @@ pub fn quote(catalog: Catalog, request: Request, today: Date) -> Quote fails Ref
   claim if fails :too_large { is_too_large(catalog, request, today) }
 
   lines = request.mix.keys().map(name => line_for(name, request.mix[name], catalog, request, today))
-  proof sum_bounds(lines, line => line.cost.units, 0, Int.max_value())
-  cents = lines.sum(line => i128(line.cost.units)) + catalog.blending_fee.units
-  price = Money.units(Int.of(cents) else fail Refusal.too_large)
-  ingredients = lines.flat_map(line => line.ingredients())
-  prove ingredients == lines.flat_map(line => charged_for(line))
-  proof net_weight_by_lines(lines)
-  label = Label.of(request.square_meters, ingredients) else fail Refusal.too_large
-  proof bag_is_within_stock(lines, label, catalog, request, today)
-  Quote { lines, blending_fee: catalog.blending_fee, price, label }
+  priced = Quote.of(lines, catalog.blending_fee, request.square_meters) else fail Refusal.too_large
+  proof bag_is_within_stock(priced.lines, priced.label, catalog, request, today)
+  priced
+}
+
+fn Line.topped_up(self, increment: Weight) -> Line {
+  raised = @offers.map(offer => top_ups.topped_up(offer, increment))
+  cost = Money.units(raised.sum(offer => offer.cost.units))
+  Line { species: @species, live_seeds: @live_seeds, offers: raised, cost }
+}
+
+// A bag that would be too heavy for Grams is left as it is, so that it isn't refused.
+fn Quote.topped_up(self, catalog: Catalog) -> Quote {
+  lines = @lines.map(line => line.topped_up(catalog.species[line.species].increment_grams))
+  raised = Quote.of(lines, catalog.blending_fee, @label.square_meters) else return self
+  Quote {
+    ..raised,
+    grams_added: raised.label.net_weight - @label.net_weight,
+    money_saved: @price - raised.price,
+  }
+}
+
+// Prices the mix for a sale on `today`. If any species can't be supplied, it fails with a Refusal
+// and doesn't price the rest, since that would be a different meadow.
+pub fn quote(catalog: Catalog, request: Request, today: Date) -> Quote fails Refusal {
+  plain = plain_quote(catalog, request, today)
+  if request.top_up { plain.topped_up(catalog) } else { plain }
 }
 
 // `catalog` is the one that's left after the sale.

@@ -1,6 +1,6 @@
 import json
 import ./src/catalog { Lot }
-import ./src/samples { date, example_with, lot_of, species_of }
+import ./src/samples { date, example_with, lot_of, lot_with_breaks, species_of, stocked }
 import ./src/units { Grams, Percent, Weight }
 
 const catalog_json: Str = embed "example/catalog.json"
@@ -28,7 +28,7 @@ test "the example meadow" {
   expect priced.label.sell_by() == date("2027-07-31")
 }
 
-test "a weight isn't raised to a break, even where the bag would cost less" {
+test "without top_up, a weight isn't raised to a break, even where the bag would cost less" {
   under = Request { ..example_request(), square_meters: 528 }
   expect quote(example_catalog(), under, samples.today).price == 112
   expect quote(example_catalog(), Request { ..under, square_meters: 533 }, samples.today).price
@@ -223,4 +223,98 @@ test "a square kilometer of the heaviest and dearest ordinary seed gets a price"
   priced = quote(catalog, request, samples.today)
   expect priced.label.net_weight == 100_000_000_000
   expect priced.price == 5_000_001_000_000
+}
+
+fn top_up_request(square_meters: Area = 500) -> Request {
+  Request { ..example_request(), square_meters, top_up: true }
+}
+
+// Returns the price, the grams added and the money saved.
+fn totals_of(priced: Quote) -> Text { "{priced.price} {priced.grams_added} {priced.money_saved}" }
+
+test "the example's milkweed is topped up, and still shows the seeds that were asked for" {
+  priced = quote(example_catalog(), top_up_request(), samples.today)
+  expect rows_of(priced) == ["LB-26 335.000 19.77", "BS-26 24.900 2.24", "BM-26 100.000 74.00"]
+  expect priced.lines[2].live_seeds == 10_000
+  expect priced.lines[2].offers[0].per_kg == 740
+  expect priced.label.net_weight == 459.9
+  expect totals_of(priced) == "103.51 6.000 3.08"
+  expect totals_of(quote_with([])) == "106.59 0.000 0.00"
+}
+
+test "only the rows that would cost less are raised" {
+  smaller = quote(example_catalog(), top_up_request(350), samples.today)
+  expect rows_of(smaller) == ["LB-26 250.000 14.75", "BS-26 17.400 1.57", "BM-26 66.000 54.12"]
+  expect totals_of(smaller) == "77.94 15.000 1.23"
+
+  unraised = quote(example_catalog(), top_up_request(400), samples.today)
+  expect totals_of(unraised) == "86.72 0.000 0.00"
+  expect unraised
+    == quote(example_catalog(), Request { ..example_request(), square_meters: 400 }, samples.today)
+}
+
+test "a sale takes the raised weights out of stock" {
+  sale = sell(catalog_with([("LB-26", "1000"), ("BM-26", "250")]), top_up_request(), samples.today)
+  expect sale.quote.price == 103.51
+  expect sale.catalog == catalog_with([("LB-26", "665"), ("BM-26", "150")])
+}
+
+test "a sale isn't topped up past the stock" {
+  sale = sell(catalog_with([("BM-26", "99.999")]), top_up_request(), samples.today)
+  expect totals_of(sale.quote) == "106.59 0.000 0.00"
+  expect sale.catalog == catalog_with([("BM-26", "5.999")])
+}
+
+// Tops up a meadow of one species, which takes a gram to the square meter, in steps of 10 g.
+fn top_up_from(lots: [Lot], square_meters: Area) -> Quote {
+  rye = Species { ..species_of(lots), increment_grams: 10 }
+  mix = Map<Name, Share>.of_pairs([("Rye", 100)])
+  request = Request { square_meters, seeds_per_square_meter: 100, mix, top_up: true }
+  quote(Catalog { blending_fee: 0, species: Map.of_pairs([("Rye", rye)]) }, request, samples.today)
+}
+
+test "a break that would cost the same isn't taken" {
+  lots = [lot_with_breaks([(500, 80)])]
+  expect rows_of(top_up_from(lots, 400)) == ["B 400.000 40.00"]
+  expect rows_of(top_up_from(lots, 410)) == ["B 500.000 40.00"]
+  expect totals_of(top_up_from(lots, 410)) == "40.00 90.000 1.00"
+}
+
+test "of several breaks the cheapest is taken, and on a tie the lighter" {
+  expect rows_of(top_up_from([lot_with_breaks([(400, 80), (500, 60)])], 390)) == ["B 500.000 30.00"]
+  expect rows_of(top_up_from([lot_with_breaks([(400, 80), (500, 64)])], 390)) == ["B 400.000 32.00"]
+}
+
+test "one row of a split species is raised, and the other stays" {
+  priced = top_up_from([stocked(lot_of("A", 10), 300), lot_with_breaks([(500, 80)])], 750)
+  expect rows_of(priced) == ["A 300.000 3.00", "B 500.000 40.00"]
+  expect priced.lines[0].cost == 43
+  expect totals_of(priced) == "43.00 50.000 5.00"
+}
+
+test "a lot that wasn't chosen isn't reconsidered" {
+  priced = top_up_from([lot_of("A", 90), lot_with_breaks([(500, 80)])], 450)
+  expect rows_of(priced) == ["A 450.000 40.50"]
+}
+
+// Tops up two species, each of which takes 10 g at 100.00, and is free from the weight given.
+fn top_up_to(oak: Weight, rush: Weight) -> Quote {
+  species = Map<Name, Species>.of([("Oak", oak), ("Rush", rush)], ((name, free_from)) => {
+    (name, Species { ..species_of([lot_with_breaks([(free_from, 0)])]), increment_grams: 0.001 })
+  })
+
+  mix = Map<Name, Share>.of_pairs([("Oak", 50), ("Rush", 50)])
+  request = Request { square_meters: 20, seeds_per_square_meter: 100, mix, top_up: true }
+  quote(Catalog { blending_fee: 5, species }, request, samples.today)
+}
+
+test "a bag that would be too heavy to hold isn't topped up, and still gets its price" {
+  most = Grams.units(Int.max_value())
+  expect totals_of(top_up_to(most - 20, 20)) == "5.00 {most - 20} 2.00"
+  expect totals_of(top_up_to(most - 20, 20.001)) == "7.00 0.000 0.00"
+}
+
+test "a price that's too large without topping up is refused with it too" {
+  costly = Catalog { ..example_catalog(), blending_fee: Money.units(Int.max_value()) - 99.08 }
+  expect quote(costly, top_up_request(), samples.today) fails :too_large
 }

@@ -5,9 +5,14 @@ import ./units { Area, Percent, SeedCount }
 
 pub type Share = Percent where 0 < it <= 100
 
-// `mix` gives each species' share of the live seeds, by count and not by weight.
-pub data Request { square_meters: Area, seeds_per_square_meter: SeedCount, mix: Map<Name, Share> }
-  where mix.values().sum() == 100, "the shares in the mix must add up to 100"
+// `mix` gives each species' share of the live seeds, by count and not by weight. `top_up` asks
+// for more seed wherever that costs less.
+pub data Request {
+  square_meters: Area,
+  seeds_per_square_meter: SeedCount,
+  mix: Map<Name, Share>,
+  top_up: Bool = false,
+} where mix.values().sum() == 100, "the shares in the mix must add up to 100"
 
 pub Request is Json
 

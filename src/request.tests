@@ -35,3 +35,10 @@ test "a meadow has an area, a seeding rate and a species" {
   empty = `{"square_meters": 1, "seeds_per_square_meter": 1, "mix": {}}`
   expect json.try_decode<Request>(empty) is none
 }
+
+test "top_up is false unless it's given" {
+  expect not json.decode_strict<Request>(example).top_up
+  is_asked = each(false, true)
+  text = example.replace("400,", "400, \"top_up\": {is_asked},")
+  expect json.decode_strict<Request>(text).top_up == is_asked
+}

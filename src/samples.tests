@@ -1,8 +1,8 @@
 // Values that the tests of several modules share.
 import time { Date }
 import ./catalog { Analysis, Lot, Species }
-import ./prices { PriceList }
-import ./units { Portion, Price, Stock }
+import ./prices { PriceList, QuantityBreak }
+import ./units { Portion, Price, Stock, Weight }
 
 pub fn date(text: Str) -> Date { Date.read(text) else panic("that's a date") }
 
@@ -24,6 +24,12 @@ pub fn lot_of(
   }
 
   Lot { id, analysis, price: PriceList { per_kg } }
+}
+
+// A lot at 100.00, with breaks from these weights at these rates.
+pub fn lot_with_breaks(tiers: [(Weight, Price)]) -> Lot {
+  breaks = tiers.map(((from_grams, per_kg)) => QuantityBreak { from_grams, per_kg })
+  Lot { ..lot_of("B", 100), price: PriceList { per_kg: 100, breaks } }
 }
 
 pub fn stocked(lot: Lot, grams: Stock) -> Lot { Lot { ..lot, stock_grams: grams } }

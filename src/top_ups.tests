@@ -1,12 +1,6 @@
 import ./prices { PriceList, QuantityBreak }
-import ./samples { lot_of, stocked }
+import ./samples { lot_of, lot_with_breaks, stocked }
 import ./units { Price }
-
-// A lot at 100.00, with breaks from these weights at these rates.
-fn lot_with(tiers: [(Weight, Price)]) -> Lot {
-  breaks = tiers.map(((from_grams, per_kg)) => QuantityBreak { from_grams, per_kg })
-  Lot { ..lot_of("a", 100), price: PriceList { per_kg: 100, breaks } }
-}
 
 // Tops up this weight of the lot, and returns its weight, rate and cost.
 fn raised(lot: Lot, weight: Weight, increment: Weight = 10) -> Text {
@@ -16,16 +10,16 @@ fn raised(lot: Lot, weight: Weight, increment: Weight = 10) -> Text {
 }
 
 test "a weight is raised only if that saves a cent" {
-  lot = lot_with([(500, 80)])
+  lot = lot_with_breaks([(500, 80)])
   expect raised(lot, 400) == "400.000 100.00 40.00"
   expect raised(lot, 400.049, increment: 0.001) == "400.049 100.00 40.00"
   expect raised(lot, 400.05, increment: 0.001) == "500.000 80.00 40.00"
-  expect raised(lot_with([]), 490) == "490.000 100.00 49.00"
+  expect raised(lot_with_breaks([]), 490) == "490.000 100.00 49.00"
 }
 
 test "a weight isn't lowered to a break that it has passed" {
-  expect raised(lot_with([(500, 80)]), 510) == "510.000 80.00 40.80"
-  expect raised(lot_with([(500, 80), (600, 60)]), 510) == "600.000 60.00 36.00"
+  expect raised(lot_with_breaks([(500, 80)]), 510) == "510.000 80.00 40.80"
+  expect raised(lot_with_breaks([(500, 80), (600, 60)]), 510) == "600.000 60.00 36.00"
 }
 
 test "the cheapest break wins, and then the lighter, wherever it's listed" {
@@ -38,23 +32,23 @@ test "the cheapest break wins, and then the lighter, wherever it's listed" {
 
   var tiers: List<(Weight, Price)> = [(400, 80), (500, last_rate)]
   if is_reversed { tiers.reverse() }
-  expect raised(lot_with(tiers), 390) == expected
+  expect raised(lot_with_breaks(tiers), 390) == expected
 }
 
 test "a break between two increments is judged at the heavier one" {
-  expect raised(lot_with([(500.001, 80)]), 410) == "510.000 80.00 40.80"
-  expect raised(lot_with([(500.001, 81)]), 410) == "410.000 100.00 41.00"
+  expect raised(lot_with_breaks([(500.001, 80)]), 410) == "510.000 80.00 40.80"
+  expect raised(lot_with_breaks([(500.001, 81)]), 410) == "410.000 100.00 41.00"
 }
 
 test "a raised weight gets every break that it reaches" {
-  expect raised(lot_with([(501, 80), (509, 70)]), 410) == "510.000 70.00 35.70"
+  expect raised(lot_with_breaks([(501, 80), (509, 70)]), 410) == "510.000 70.00 35.70"
 
   // These two cost the same to the cent.
-  expect raised(lot_with([(9, 50.01), (10, 50)]), 8, increment: 2) == "10.000 50.00 0.50"
+  expect raised(lot_with_breaks([(9, 50.01), (10, 50)]), 8, increment: 2) == "10.000 50.00 0.50"
 }
 
 test "a break is passed over if its weight isn't in stock" {
-  lot = lot_with([(400, 80), (495, 60)])
+  lot = lot_with_breaks([(400, 80), (495, 60)])
   expect raised(stocked(lot, 500), 390) == "500.000 60.00 30.00"
   expect raised(stocked(lot, 499.999), 390) == "400.000 80.00 32.00"
   expect raised(stocked(lot, 399.999), 390) == "390.000 100.00 39.00"
@@ -62,8 +56,8 @@ test "a break is passed over if its weight isn't in stock" {
 
 test "a break is passed over if its weight or its cost is too large to hold" {
   most = Grams.units(Int.max_value())
-  expect raised(lot_with([(400, 80), (most, 0)]), 390) == "400.000 80.00 32.00"
-  expect raised(lot_with([(most, 0)]), 390, increment: 0.001) == "{most} 0.00 0.00"
+  expect raised(lot_with_breaks([(400, 80), (most, 0)]), 390) == "400.000 80.00 32.00"
+  expect raised(lot_with_breaks([(most, 0)]), 390, increment: 0.001) == "{most} 0.00 0.00"
 
   breaks = [QuantityBreak { from_grams: most, per_kg: 90_000 }]
   dear = Lot { ..lot_of("a", 0), price: PriceList { per_kg: 100_000, breaks } }
