@@ -322,5 +322,7 @@ pub fn Quote.bill(self) -> Text {
 
   rows.push(["Blending fee", "", "", "", "{@blending_fee}"])
   rows.push(["Price", "", "", "", "{@price}"])
-  unicode.format_table(rows, [:left, :right, :right, :right, :right])
+  columns = unicode.format_table(rows, [:left, :right, :right, :right, :right])
+  if @grams_added == 0 { return columns }
+  "{columns}Topping up adds {@grams_added} g and saves {@money_saved}\n"
 }

@@ -265,3 +265,76 @@ test "two sales at once act as if one came after the other" with scenarios {
 test "a sale is saved whole or not at all, whatever crashes" with scenarios {
   with_stock(() => scenarios.check_all_or_nothing(sell_command))
 }
+
+fn request_with(top_up: Str, square_meters: Str = "500") -> Text {
+  request_json.replace("500,", "{square_meters}, \"top_up\": {top_up},")
+}
+
+const quote_command = "catalog request --date 2027-01-07"
+
+test "a topped-up bill has one more line, which doesn't widen the columns" with scenarios {
+  with_tool(() => {
+    write_file("request", request_with("true"))
+    outcome = run_command(quote_command)
+    expect outcome.exit_code == 0
+    expect outcome.stdout.lines() == [
+      "Species             Live seeds     Weight  Per kg    Cost",
+      "Little bluestem         120000  335.000 g   59.00   19.77",
+      "Black-eyed Susan         70000   24.900 g   90.00    2.24",
+      "Butterfly milkweed       10000  100.000 g  740.00   74.00",
+      "Blending fee                                         7.50",
+      "Price                                              103.51",
+      "Topping up adds 6.000 g and saves 3.08",
+      "",
+      "Custom meadow mix for 500 m²",
+      "Species             Lot       Weight  Of bag  Purity  Germination  Tested",
+      "Little bluestem     LB-26  335.000 g  72.84%  85.00%       80.00%  2026-11-02",
+      "Black-eyed Susan    BS-26   24.900 g   5.42%  98.50%       88.00%  2026-10-19",
+      "Butterfly milkweed  BM-26  100.000 g  21.74%  96.25%       74.00%  2026-12-01",
+      "Net weight                 459.900 g",
+      "Sell by 2027-07-31",
+    ]
+  })
+}
+
+test "the output is as before if top_up is false, or nothing is raised" with scenarios {
+  with_tool(() => {
+    write_file("request", request_with("false"))
+    expect run_command(quote_command) == CommandResult { stdout: example_quote }
+
+    write_file("request", request_json.replace("500", "400"))
+    without = run_command(quote_command)
+    expect without.stdout.contains(" 86.72\n\n")
+    write_file("request", request_with("true", square_meters: "400"))
+    expect run_command(quote_command) == without
+  })
+}
+
+test "a top_up that isn't true or false exits with 2" with scenarios {
+  with_tool(() => {
+    write_file("request", request_with(each("1", `"yes"`, `"true"`, "null")))
+    outcome = run_command(quote_command)
+    expect (outcome.exit_code, outcome.stdout) == (2, "")
+    expect outcome.stderr.contains("top_up")
+  })
+}
+
+test "a topped-up sale saves the stock less the raised weights" with scenarios {
+  with_tool(() => {
+    write_file("catalog", example_with([("LB-26", "1000"), ("BM-26", "250")]))
+    write_file("request", request_with("true"))
+    quoted = run_command(quote_command)
+    expect quoted.stdout.contains(" 103.51\n")
+    expect run_command(sell_command) == quoted
+    expect is_saved(example_with([("LB-26", "665"), ("BM-26", "150")]))
+  })
+}
+
+// With 195 g, the first sale leaves enough for the second's 94 g, but not for its break.
+test "two topped-up sales at once act as if one came after the other" with scenarios {
+  with_stock(() => {
+    write_file("catalog", stock_of("1000", "600", "195"))
+    write_file("request", request_with("true"))
+    scenarios.check_concurrent(sell_command, sell_command)
+  })
+}
