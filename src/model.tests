@@ -140,13 +140,48 @@ fn clerk_picks(order: Order, plant: Plant) -> List<Pick> {
   plans.min_by(picks => picks.sum(pick => pick.cents)) else fail Refusal.too_large
 }
 
-pub data Bag { picks: List<Pick>, milligrams: Int, cents: Int }
+// Weighs out each break of the pick's sack, and rings it up.
+fn clerk_tops_up(pick: Pick) -> Pick {
+  sack = pick.plant.sacks[pick.sack]
+  var choices: List<Pick> = [pick]
+  for tier in sack.tiers {
+    milligrams = whole_steps(pick.plant, tier.milligrams - 1) + pick.plant.step_milligrams
+    if milligrams <= pick.milligrams or (sack.stock is some(stock) and stock < milligrams) {
+      continue
+    }
+
+    scoop = Scoop { sack: pick.sack, milligrams }
+    choices.push(clerk_charges(pick.plant, pick.seeds, scoop) else continue)
+  }
+
+  choices.min_by(choice => (choice.cents, choice.milligrams)) else never
+}
+
+pub data Bag {
+  picks: List<Pick>,
+  milligrams: Int,
+  cents: Int,
+  milligrams_added: Int = 0,
+  cents_saved: Int = 0,
+}
 
 pub fn clerk_fills(order: Order) -> Bag {
   picks = order.plants.flat_map(plant => clerk_picks(order, plant))
   milligrams = Int.of(picks.sum(pick => i128(pick.milligrams))) else fail Refusal.too_large
   cents = Int.of(picks.sum(pick => i128(pick.cents)) + order.fee_cents) else fail Refusal.too_large
-  Bag { picks, milligrams, cents }
+  if not order.top_up { return Bag { picks, milligrams, cents } }
+
+  raised = picks.map(clerk_tops_up)
+  heavier = Int.of(raised.sum(pick => i128(pick.milligrams)))
+    else return Bag { picks, milligrams, cents }
+  cheaper = raised.sum(pick => pick.cents) + order.fee_cents
+  Bag {
+    picks: raised,
+    milligrams: heavier,
+    cents: cheaper,
+    milligrams_added: heavier - milligrams,
+    cents_saved: cents - cheaper,
+  }
 }
 
 fn expect_clerks_answer(order: Order) {
@@ -162,6 +197,8 @@ fn expect_clerks_answer(order: Order) {
   quote = seedmix.quote(order.catalog(), order.request(), today)
   expect quote.price.units == bag.cents
   expect quote.label.net_weight.units == bag.milligrams
+  expect quote.grams_added.units == bag.milligrams_added
+  expect quote.money_saved.units == bag.cents_saved
   expect quote.label.ingredients.map(item => "{item.species} {item.lot} {item.weight.units}")
     == bag.picks.map(pick => "{pick.plant.name} L-{pick.sack} {pick.milligrams}")
   expect quote.lines.flat_map(
@@ -188,6 +225,50 @@ test "a quote from counted stock matches the clerk's" (size: MixSize, may_run_ou
   expect_clerks_answer(order)
 }
 
+test "a topped-up quote matches the clerk's" (size: MixSize, has_stock: Bool) {
+  var order = draw_order(size, area_digits: sim.one_of([2, 7, 18]))
+  if has_stock { order.count_stock(may_run_out: Sim.below(4) == 0) }
+  expect_clerks_answer(Order { ..order, top_up: true })
+}
+
+// Asks for one species, which has 10 seeds to the gram and is weighed in steps of 2 g.
+fn rye_order(sacks: [Sack], seeds: Int) -> Order {
+  rye = Plant {
+    name: "Rye",
+    share: 10_000,
+    is_listed: true,
+    seeds_per_kg: 10_000,
+    step_milligrams: 2000,
+    sacks,
+  }
+
+  Order { square_decimeters: 100, seeds_per_square_meter: seeds, fee_cents: 0, plants: [rye] }
+}
+
+// Breaks are close together here, and often between increments or past the stock.
+test "a few small lots are topped up as the clerk tops them up" (seeds: u8) {
+  sacks = List.filled_by(1 + Sim.below(3), _ => {
+    var tiers = List<Tier>(), milligrams = 0, cents_per_kg = 3000
+    for _ in 0..Sim.below(7) {
+      milligrams += 500 * (1 + Sim.below(16))
+      cents_per_kg -= 100 * Sim.below(6)
+      tiers.insert(Sim.below(tiers.size + 1), Tier { milligrams, cents_per_kg })
+    }
+
+    Sack {
+      purity: 10_000,
+      germination: 10_000,
+      tested_in: 0,
+      expires_in: 0,
+      cents_per_kg: 3000,
+      tiers,
+      stock: if Sim.below(3) == 0 { none } else { 500 * Sim.below(60) },
+    }
+  })
+
+  expect_clerks_answer(Order { ..rye_order(sacks, Int(seeds) + 1), top_up: true })
+}
+
 // Small round numbers make ties, exact fits and surpluses common.
 test "a few small lots are split as the clerk splits them" (seeds: u8) {
   sacks = List.filled_by(1 + Sim.below(8), _ => {
@@ -208,27 +289,16 @@ test "a few small lots are split as the clerk splits them" (seeds: u8) {
     }
   })
 
-  rye = Plant {
-    name: "Rye",
-    share: 10_000,
-    is_listed: true,
-    seeds_per_kg: 10_000,
-    step_milligrams: 2000,
-    sacks,
-  }
-
-  expect_clerks_answer(Order {
-    square_decimeters: 100,
-    seeds_per_square_meter: Int(seeds) + 1,
-    fee_cents: 0,
-    plants: [rye],
-  })
+  expect_clerks_answer(rye_order(sacks, Int(seeds) + 1))
 }
 
 // Lots of different species have the same ids here. JSON shows the species' order, which ==
 // ignores.
-test "a sale takes the clerk's bag out of stock, and changes nothing else" (size: MixSize) {
-  var order = draw_order(size)
+test "a sale takes the clerk's bag out of stock, and changes nothing else" (
+  size: MixSize,
+  top_up: Bool,
+) {
+  var order = Order { ..draw_order(size), top_up }
   order.count_stock()
   bag = clerk_fills(order) catch :too_large { return }
   sale = seedmix.sell(order.catalog(), order.request(), today)

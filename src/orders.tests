@@ -37,6 +37,7 @@ pub data Order {
   seeds_per_square_meter: Int,
   fee_cents: Int,
   plants: List<Plant>,
+  top_up: Bool = false,
 }
 
 fn between(low: Int, high: Int) -> Int { low + Sim.below(high - low + 1) }
@@ -232,5 +233,6 @@ pub fn Order.request(self) -> Request {
     square_meters: SquareMeters.units(@square_decimeters),
     seeds_per_square_meter: @seeds_per_square_meter,
     mix: Map<Name, Share>.of(@plants, plant => (plant.name, Percent.units(plant.share))),
+    top_up: @top_up,
   }
 }

@@ -5,9 +5,9 @@ import ../seedmix { Quote }
 import ./samples { today }
 
 // A few drawn orders weigh more than 64 bits hold, and have no bill. model.tests covers those.
-fn draw_printable_order(size: MixSize, has_stock: Bool) -> Order {
+fn draw_printable_order(size: MixSize, has_stock: Bool, top_up: Bool) -> Order {
   loop {
-    var order = draw_order(size)
+    var order = Order { ..draw_order(size), top_up }
     if has_stock { order.count_stock() }
     _ = clerk_fills(order) catch :too_large { continue }
     return order
@@ -49,12 +49,13 @@ fn hundredths(cell: Str) -> Int { number(cell, 2, "%") }
 test "the printed costs and fee add up to the printed price, for the weights on the label" (
   size: MixSize,
   has_stock: Bool,
+  top_up: Bool,
 ) {
-  quote = quote_of(draw_printable_order(size, has_stock))
+  quote = quote_of(draw_printable_order(size, has_stock, top_up))
   bill = bill_cells(quote)
   label = cells_of(quote.label.text())
-  rows = bill.size - 3
-  expect label.size == rows + 4
+  rows = label.size - 4
+  expect bill.size == rows + if quote.grams_added > 0 { 4 } else { 3 }
   charged = bill[1..=rows]
   expect charged.sum(row => cents(row[4])) + cents(bill[rows + 1][1]) == cents(bill[rows + 2][1])
   expect charged.sum(row => milligrams(row[2])) == milligrams(label[rows + 2][1])
@@ -67,12 +68,11 @@ test "the printed costs and fee add up to the printed price, for the weights on 
   }
 }
 
-test "every cell of the bill is the clerk's" (size: MixSize, has_stock: Bool) {
-  order = draw_printable_order(size, has_stock)
+test "every cell of the bill is the clerk's" (size: MixSize, has_stock: Bool, top_up: Bool) {
+  order = draw_printable_order(size, has_stock, top_up)
   bag = clerk_fills(order)
   rows = bag.picks.size
   bill = bill_cells(quote_of(order))
-  expect bill.size == rows + 3
   expect bill[0] == ["Species", "Live seeds", "Weight", "Per kg", "Cost"]
   for index, pick in bag.picks {
     [species, seeds, weight, per_kg, cost] = bill[index + 1] else panic("a row has five cells")
@@ -86,6 +86,13 @@ test "every cell of the bill is the clerk's" (size: MixSize, has_stock: Bool) {
 
   expect bill[rows + 1] is ["Blending fee", fee] and cents(fee) == order.fee_cents
   expect bill[rows + 2] is ["Price", price] and cents(price) == bag.cents
+  if bag.milligrams_added == 0 {
+    expect bill.size == rows + 3
+  } else {
+    added = "{bag.milligrams_added / 1000}.{(bag.milligrams_added % 1000).zero_pad(3)}"
+    saved = "{bag.cents_saved / 100}.{(bag.cents_saved % 100).zero_pad(2)}"
+    expect bill[rows + 3..] == [["Topping up adds {added} g and saves {saved}"]]
+  }
 }
 
 fn area_text(square_decimeters: Int) -> Text {
@@ -95,8 +102,8 @@ fn area_text(square_decimeters: Int) -> Text {
   if rest % 10 == 0 { "{whole}.{rest / 10}" } else { "{whole}.{rest.zero_pad(2)}" }
 }
 
-test "every cell of the label is the clerk's" (size: MixSize, has_stock: Bool) {
-  order = draw_printable_order(size, has_stock)
+test "every cell of the label is the clerk's" (size: MixSize, has_stock: Bool, top_up: Bool) {
+  order = draw_printable_order(size, has_stock, top_up)
   bag = clerk_fills(order)
   rows = bag.picks.size
   label = cells_of(quote_of(order).label.text())
