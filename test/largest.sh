@@ -1,6 +1,6 @@
 #!/bin/sh
 # Prices the largest mix there can be, 10,000 species at 0.01% each, with 20 lots of each.
-# Then sells it from a stock that takes half of those lots.
+# Then sells it from a stock that takes half of those lots, and again with every species topped up.
 set -eu
 
 scratch=$(mktemp -d)
@@ -39,3 +39,12 @@ grep -Eq '^Price +145005\.00$' out
 grep -Eq '^Net weight +10000000\.000 g$' out
 [ "$(grep -c '"stock_grams": 0.000' stocked)" = 100000 ]
 [ "$(grep -c '"stock_grams": 100.000' stocked)" = 100000 ]
+
+# Each species is raised from 1,000 g for 10.00 to the 1,100 g that's in stock, for 9.90.
+sed -e 's/"price"/"stock_grams": 1100, &/' \
+  -e 's/"per_kg": 10}/"per_kg": 10, "breaks": [{"from_grams": 1100, "per_kg": 9}]}/' catalog > stocked
+sed 's/"mix"/"top_up": true, &/' request > topped_up
+timeout 60 "$PROGRAM" stocked topped_up --date 2027-01-07 --sell > out
+grep -Eq '^Price +99005\.00$' out
+grep -qx 'Topping up adds 1000000.000 g and saves 1000.00' out
+[ "$(grep -c '"stock_grams": 0.000' stocked)" = 10000 ]

@@ -33,3 +33,8 @@ expect_price() {
 
 expect_price 300000 0 1000005.00
 expect_price 1 500000 996005.00
+
+# Nearly every break is heavier than the 2 kg, and the last one is free.
+echo '{"square_meters": 500, "seeds_per_square_meter": 400, "mix": {"Rye": 100}, "top_up": true}' > request
+expect_price 1 500000 5.00
+grep -qx 'Topping up adds 498000.000 g and saves 996000.00' out
