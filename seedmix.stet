@@ -7,12 +7,13 @@ import time { Date }
 import unicode
 import ./src/catalog
 import ./src/label
-import ./src/offers
+import ./src/offers { are_enough }
 import ./src/plans { is_good_fill, is_too_large_to_fill }
 import ./src/prices
 import ./src/request { is_asked_for }
 import ./src/sales { is_lowered, is_within_stock }
-import ./src/stock { falls_short, has_enough }
+import ./src/stock { falls_short, has_enough, live_in }
+import ./src/top_up_rules { are_cheapest, is_cheapest, is_topped_up }
 import ./src/top_ups
 import ./src/units
 import ./src/within_stock { bag_is_within_stock }
@@ -129,6 +130,25 @@ internal spec fn is_best_mix(
   }
 }
 
+spec fn is_supplied(line: Line, catalog: Catalog, today: Date) -> Bool {
+  species = catalog.species.get(line.species) else return false
+  are_enough(line.offers, line.cost.units, species, line.live_seeds, today)
+}
+
+// It's `is_best_mix`, for lines that may hold more seed than they have to.
+internal spec fn is_supplied_mix(
+  lines: [Line],
+  catalog: Catalog,
+  request: Request,
+  today: Date,
+) -> Bool {
+  lines.map(line => line.species) == request.mix.keys() and every line in lines {
+    request.mix.get(line.species) is some(share)
+      and is_asked_for(request, share, line.live_seeds)
+      and is_supplied(line, catalog, today)
+  }
+}
+
 // Whether each of the species' lots is expired, not yet tested, or without any live seed.
 internal spec fn is_unavailable(species: Species, today: Date) -> Bool {
   every lot in species.lots {
@@ -155,8 +175,8 @@ internal spec fn is_share_too_large(
 }
 
 // Whether the price or the net weight of these lines doesn't fit in 64 bits.
-internal spec fn is_bag_too_large(lines: [Line], catalog: Catalog) -> Bool {
-  lines.sum(line => line.cost.units) + catalog.blending_fee.units > Int.max_value()
+internal spec fn is_bag_too_large(lines: [Line], blending_fee: Price) -> Bool {
+  lines.sum(line => line.cost.units) + blending_fee.units > Int.max_value()
     or lines.sum(line => line.offers.sum(offer => offer.weight.units)) > Int.max_value()
 }
 
@@ -169,7 +189,7 @@ internal spec fn is_too_large(catalog: Catalog, request: Request, today: Date) -
   }
 
   one_is or any lines: List<Line> {
-    is_best_mix(lines, catalog, request, today) and is_bag_too_large(lines, catalog)
+    is_best_mix(lines, catalog, request, today) and is_bag_too_large(lines, catalog.blending_fee)
   }
 }
 
@@ -217,6 +237,21 @@ proof fn net_weight_by_lines(lines: [Line]) {
 
 // Returns none if the price or the net weight is too large.
 fn Quote.of(take lines: List<Line>, blending_fee: Price, square_meters: Area) -> Quote? {
+  proved require lines.size > 0 and every line in lines {
+    line.offers.size > 0 and line.cost.units == line.offers.sum(offer => offer.cost.units)
+  }
+
+  claim (result is none) == is_bag_too_large(old lines, blending_fee)
+  claim if result is some(priced) {
+    priced.lines == old lines
+      and priced.blending_fee == blending_fee
+      and priced.label.square_meters == square_meters
+      and priced.label.net_weight.units
+        == priced.lines.sum(line => line.offers.sum(offer => offer.weight.units))
+      and priced.grams_added == 0
+      and priced.money_saved == 0
+  }
+
   proof sum_bounds(lines, line => line.cost.units, 0, Int.max_value())
   price = Money.units(try Int.of(lines.sum(line => i128(line.cost.units)) + blending_fee.units))
   ingredients = lines.flat_map(line => line.ingredients())
@@ -232,18 +267,7 @@ fn plain_quote(catalog: Catalog, request: Request, today: Date) -> Quote fails R
   claim if succeeds { is_best_mix(result.lines, catalog, request, today) }
   claim if succeeds { result.blending_fee == catalog.blending_fee }
   claim if succeeds { result.label.square_meters == request.square_meters }
-
-  // Nobody is sent expired seed, and the seed never takes anything off the bill.
-  claim if succeeds {
-    every line in result.lines {
-      every offer in line.offers { today <= offer.lot.analysis.valid_through }
-    }
-  }
-
-  claim if succeeds { result.price >= catalog.blending_fee }
-
-  // Nobody is promised seed that isn't there.
-  claim if succeeds { is_within_stock(result.label, catalog) }
+  claim if succeeds { result.grams_added == 0 and result.money_saved == 0 }
 
   // A mix is refused only for a true reason, so one that can be supplied gets a price.
   claim if fails :unknown_species(name) { request.mix.has(name) and not catalog.species.has(name) }
@@ -264,20 +288,36 @@ fn plain_quote(catalog: Catalog, request: Request, today: Date) -> Quote fails R
   claim if fails :too_large { is_too_large(catalog, request, today) }
 
   lines = request.mix.keys().map(name => line_for(name, request.mix[name], catalog, request, today))
-  priced = Quote.of(lines, catalog.blending_fee, request.square_meters) else fail Refusal.too_large
-  proof bag_is_within_stock(priced.lines, priced.label, catalog, request, today)
-  priced
+  Quote.of(lines, catalog.blending_fee, request.square_meters) else fail Refusal.too_large
 }
 
-fn Line.topped_up(self, increment: Weight) -> Line {
+fn Line.topped_up(self, catalog: Catalog, today: ProofOnly<Date>) -> Line {
+  proved require is_supplied(self, catalog, today)
+  claim never panics
+  claim is_supplied(result, catalog, today) and is_cheapest(result, self, catalog)
+  claim result.cost <= @cost
+
+  increment = catalog.species[@species].increment_grams
   raised = @offers.map(offer => top_ups.topped_up(offer, increment))
+  prove raised.sum(offer => offer.cost.units) <= @offers.sum(offer => offer.cost.units)
+  prove raised.sum(offer => live_in(offer.lot, offer.weight.units))
+    >= @offers.sum(offer => live_in(offer.lot, offer.weight.units))
   cost = Money.units(raised.sum(offer => offer.cost.units))
   Line { species: @species, live_seeds: @live_seeds, offers: raised, cost }
 }
 
 // A bag that would be too heavy for Grams is left as it is, so that it isn't refused.
-fn Quote.topped_up(self, catalog: Catalog) -> Quote {
-  lines = @lines.map(line => line.topped_up(catalog.species[line.species].increment_grams))
+fn Quote.topped_up(self, catalog: Catalog, today: ProofOnly<Date>) -> Quote {
+  proved require @lines.all(line => is_supplied(line, catalog, today))
+  proved require @blending_fee == catalog.blending_fee and @grams_added == 0 and @money_saved == 0
+  claim never panics
+  claim is_topped_up(result, self, catalog)
+  claim result.lines.all(line => is_supplied(line, catalog, today))
+  claim result.blending_fee == @blending_fee and result.label.square_meters == @label.square_meters
+
+  lines = @lines.map(line => line.topped_up(catalog, today))
+  prove are_cheapest(lines, @lines, catalog)
+  prove lines.sum(line => line.cost.units) <= @lines.sum(line => line.cost.units)
   raised = Quote.of(lines, catalog.blending_fee, @label.square_meters) else return self
   Quote {
     ..raised,
@@ -289,8 +329,39 @@ fn Quote.topped_up(self, catalog: Catalog) -> Quote {
 // Prices the mix for a sale on `today`. If any species can't be supplied, it fails with a Refusal
 // and doesn't price the rest, since that would be a different meadow.
 pub fn quote(catalog: Catalog, request: Request, today: Date) -> Quote fails Refusal {
+  claim terminates
+  claim never panics
+  claim if succeeds { is_supplied_mix(result.lines, catalog, request, today) }
+  claim if succeeds and not request.top_up {
+    is_best_mix(result.lines, catalog, request, today)
+      and result.grams_added == 0
+      and result.money_saved == 0
+  }
+
+  claim if succeeds { result.blending_fee == catalog.blending_fee }
+  claim if succeeds { result.label.square_meters == request.square_meters }
+
+  // Nobody is sent expired seed, and the seed never takes anything off the bill.
+  claim if succeeds {
+    every line in result.lines {
+      every offer in line.offers { today <= offer.lot.analysis.valid_through }
+    }
+  }
+
+  claim if succeeds { result.price >= catalog.blending_fee }
+
+  // Nobody is promised seed that isn't there.
+  claim if succeeds { is_within_stock(result.label, catalog) }
+
+  // So it's refused only for the true reasons that `plain_quote` claims.
+  claim if fails refusal {
+    plain_quote(catalog, request, today) fails same and same == refusal
+  }
+
   plain = plain_quote(catalog, request, today)
-  if request.top_up { plain.topped_up(catalog) } else { plain }
+  priced = if request.top_up { plain.topped_up(catalog, proof_only(today)) } else { plain }
+  proof bag_is_within_stock(priced.lines, priced.label, catalog, request, today)
+  priced
 }
 
 // `catalog` is the one that's left after the sale.

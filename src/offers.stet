@@ -68,6 +68,23 @@ pub spec fn costs_at_least(cents: Int, species: Species, seeds: Int, today: Date
   }
 }
 
+// Whether the offers are sound and hold the seeds, for a total of `cents` that's no more than any
+// single lot's least weight would cost. They may hold more than they have to.
+pub spec fn are_enough(
+  offers: [Offer],
+  cents: Int,
+  species: Species,
+  seeds: Int,
+  today: Date,
+) -> Bool {
+  live = offers.sum(offer => live_in(offer.lot, offer.weight.units))
+  supplies(live, species.seeds_per_gram, seeds)
+    and are_in_order(offers, species)
+    and offers.all(offer => is_sound(offer, species, today))
+    and cents == offers.sum(offer => offer.cost.units)
+    and costs_at_least(cents, species, seeds, today)
+}
+
 // Whether each lot that could fill the need for `cents` is beaten by a single offer: that lot's
 // test expires later, or on the same day and it isn't listed earlier.
 pub spec fn wins_ties(

@@ -26,7 +26,9 @@ pub proof fn ordinary_order_is_priced(catalog: Catalog, request: Request, today:
   }
 
   prove every lines: List<Line> {
-    if is_best_mix(lines, catalog, request, today) { not is_bag_too_large(lines, catalog) }
+    if is_best_mix(lines, catalog, request, today) {
+      not is_bag_too_large(lines, catalog.blending_fee)
+    }
   } by {
     bag_fits(lines, catalog, request, today)
   }
@@ -144,7 +146,7 @@ proof fn offers_fit(offers: [Offer], species: Species, seeds: Int, today: Date) 
 
 proof fn bag_fits(lines: [Line], catalog: Catalog, request: Request, today: Date) {
   require is_ordinary_order(catalog, request, today), is_best_mix(lines, catalog, request, today)
-  claim not is_bag_too_large(lines, catalog)
+  claim not is_bag_too_large(lines, catalog.blending_fee)
 
   // Each share is at least 0.01%, which limits how many lines there are to add up.
   prove lines.size <= 10_000

@@ -60,12 +60,21 @@ pub proof fn each_break_is_charged(prices: PriceList) {
 const milligrams_per_kg = 1_000_000
 
 // Weight × rate, to the nearest cent, with a half rounded up.
+pub spec fn cents_at(per_kg: Price, weight: Weight) -> Int {
+  (weight.units * per_kg.units + 500_000) / 1_000_000
+}
+
 pub spec fn cents_for(prices: PriceList, weight: Weight) -> Int {
-  (weight.units * prices.rate_for(weight).units + 500_000) / 1_000_000
+  cents_at(prices.rate_for(weight), weight)
 }
 
 // Returns none if the cost is too large for Money.
 pub fn cost_at(per_kg: Price, weight: Weight) -> Price? {
+  claim match result {
+    some(cost) => cost.units == cents_at(per_kg, weight)
+    none => cents_at(per_kg, weight) > Int.max_value()
+  }
+
   try per_kg.mul_div(weight.units, milligrams_per_kg, :half_up)
 }
 

@@ -1,12 +1,46 @@
 // Raises the weight of a lot to one of its quantity breaks, where more seed costs less.
 import ./catalog { Lot }
 import ./offers { Offer }
-import ./prices
+import ./prices { cents_at, cents_for }
+import ./stock { is_in_stock }
 import ./units { Grams, Weight }
+
+spec fn can_weigh_out(lot: Lot, weight: Weight, increment: Weight) -> Bool {
+  weight.units % increment.units == 0 and is_in_stock(lot, weight.units)
+}
+
+spec fn is_charged(offer: Offer, increment: Weight) -> Bool {
+  can_weigh_out(offer.lot, offer.weight, increment)
+    and offer.per_kg == offer.lot.price.rate_for(offer.weight)
+    and offer.cost.units == cents_for(offer.lot.price, offer.weight)
+}
+
+// Whether the offer is unchanged, or is more of the same lot for less money.
+pub spec fn is_more_for_less(raised: Offer, offer: Offer) -> Bool {
+  raised == offer
+    or (raised.lot == offer.lot and raised.weight > offer.weight and raised.cost < offer.cost)
+}
+
+// Whether no weight of the lot from `least` up would cost less than the offer, and no lighter one
+// would cost the same.
+pub spec fn is_cheapest_from(least: Weight, offer: Offer, increment: Weight) -> Bool {
+  every weight: Weight {
+    if weight >= least and can_weigh_out(offer.lot, weight, increment) {
+      (offer.cost.units, offer.weight) <= (cents_for(offer.lot.price, weight), weight)
+    }
+  }
+}
 
 // Returns the least weighable amount of the lot that reaches `target`, or none if that isn't in
 // stock or is too large for Grams.
 fn weight_reaching(target: Weight, lot: Lot, increment: Weight) -> Weight? {
+  claim if result is some(weight) { weight >= target and can_weigh_out(lot, weight, increment) }
+  claim every other: Weight {
+    if other >= target and can_weigh_out(lot, other, increment) {
+      result is some(weight) and weight <= other
+    }
+  }
+
   steps = target.units.ceil_div(increment.units)
   weight = Grams.units(try steps.checked_mul(increment.units))
   if lot.stock_grams is some(grams) and weight > grams { return none }
@@ -16,9 +50,26 @@ fn weight_reaching(target: Weight, lot: Lot, increment: Weight) -> Weight? {
 // Returns the offer at the break that costs least, and on a tie at the lighter one. It's unchanged
 // if no break would save a cent.
 pub fn topped_up(offer: Offer, increment: Weight) -> Offer {
+  proved require is_charged(offer, increment)
+  claim is_charged(result, increment)
+  claim is_more_for_less(result, offer)
+  claim is_cheapest_from(offer.weight, result, increment)
+
   lot = offer.lot
   var best_weight = offer.weight, best_cost = offer.cost
-  for tier in lot.price.breaks {
+  for index, tier in lot.price.breaks {
+    invariant can_weigh_out(lot, best_weight, increment)
+    invariant best_cost.units >= cents_for(lot.price, best_weight)
+    invariant (best_weight == offer.weight and best_cost == offer.cost)
+      or (best_weight > offer.weight and best_cost < offer.cost)
+    invariant every done in lot.price.breaks[..index] {
+      every other: Weight {
+        if offer.weight < done.from_grams <= other and can_weigh_out(lot, other, increment) {
+          (best_cost.units, best_weight) <= (cents_at(done.per_kg, other), other)
+        }
+      }
+    }
+
     if tier.from_grams <= offer.weight { continue }
     weight = weight_reaching(tier.from_grams, lot, increment) else continue
 

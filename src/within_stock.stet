@@ -3,10 +3,10 @@
 import time { Date }
 import ./catalog { Catalog, Lot, Name, Species }
 import ./label { Label }
-import ./plans { is_good_fill }
+import ./offers { are_enough }
 import ./request { Request }
 import ./sales { is_within_stock, weight_among }
-import ../seedmix { Line, charged_for, is_best_mix }
+import ../seedmix { Line, charged_for, is_supplied_mix }
 import ./units { Stock }
 
 proof fn sum_of_one<T: Exact>(items: [T], term: fn(T) -> Int, limit: Int) {
@@ -28,7 +28,7 @@ proof fn weight_by_lines(lines: [Line], name: Name, id: Name) {
 }
 
 proof fn line_is_within_stock(line: Line, species: Species, lot: Lot, had: Stock, today: Date) {
-  require is_good_fill(line.offers, line.cost.units, species, line.live_seeds, today)
+  require are_enough(line.offers, line.cost.units, species, line.live_seeds, today)
   require species.lots.has(lot), lot.stock_grams == had
   claim weight_among(charged_for(line), line.species, lot.id) <= had.units
   prove every other in species.lots { other == lot or other.id != lot.id }
@@ -47,7 +47,7 @@ pub proof fn bag_is_within_stock(
   request: Request,
   today: Date,
 ) {
-  require is_best_mix(lines, catalog, request, today),
+  require is_supplied_mix(lines, catalog, request, today),
     bag.ingredients == lines.flat_map(line => charged_for(line))
   claim is_within_stock(bag, catalog)
 

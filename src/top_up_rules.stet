@@ -1,0 +1,61 @@
+// What topping up does to a whole bag, compared with the same request without it.
+import time { Date }
+import ./catalog { Catalog }
+import ./request { Request }
+import ../seedmix { Line, Quote, quote }
+import ./top_ups { is_cheapest_from, is_more_for_less }
+
+pub proof fn topping_up_only_saves(catalog: Catalog, request: Request, today: Date) {
+  spec without = Request { ..request, top_up: false }
+  spec asking = Request { ..request, top_up: true }
+
+  claim if quote(catalog, without, today) returns plain
+      and quote(catalog, asking, today) returns raised {
+    is_topped_up(raised, plain, catalog)
+  }
+
+  // It's refused just when the request is without it, and in the same way.
+  claim if quote(catalog, without, today) fails refusal {
+    quote(catalog, asking, today) fails same and same == refusal
+  }
+
+  claim if quote(catalog, without, today) returns _ { not (quote(catalog, asking, today) fails _) }
+}
+
+pub spec fn is_topped_up(raised: Quote, plain: Quote, catalog: Catalog) -> Bool {
+  raised.grams_added.units == raised.label.net_weight.units - plain.label.net_weight.units
+    and raised.money_saved.units == plain.price.units - raised.price.units
+    and raised.lines.size == plain.lines.size
+    and (every index, line in raised.lines { is_raised(line, plain.lines[index]) })
+    and (are_cheapest(raised.lines, plain.lines, catalog)
+      or (raised == plain and is_too_heavy_to_raise(plain.lines, catalog)))
+}
+
+// Whether the line has the plain one's lots, and each is unchanged or is more seed for less money.
+pub spec fn is_raised(line: Line, plain: Line) -> Bool {
+  line.species == plain.species
+    and line.live_seeds == plain.live_seeds
+    and line.offers.size == plain.offers.size
+    and every index, offer in line.offers { is_more_for_less(offer, plain.offers[index]) }
+}
+
+// Whether each row has the cheapest weight of its lot, from the plain line's weight up.
+pub spec fn is_cheapest(line: Line, plain: Line, catalog: Catalog) -> Bool {
+  species = catalog.species.get(plain.species) else return false
+  is_raised(line, plain) and every index, offer in line.offers {
+    is_cheapest_from(plain.offers[index].weight, offer, species.increment_grams)
+  }
+}
+
+pub spec fn are_cheapest(lines: [Line], plain: [Line], catalog: Catalog) -> Bool {
+  lines.size == plain.size
+    and every index, line in lines { is_cheapest(line, plain[index], catalog) }
+}
+
+// Whether the net weight wouldn't fit in 64 bits, with every row topped up.
+spec fn is_too_heavy_to_raise(plain: [Line], catalog: Catalog) -> Bool {
+  any lines: List<Line> {
+    are_cheapest(lines, plain, catalog)
+      and lines.sum(line => line.offers.sum(offer => offer.weight.units)) > Int.max_value()
+  }
+}
