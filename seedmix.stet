@@ -3,6 +3,8 @@
 
 pub module
 
+part src/row_facts
+
 import time { Date }
 import unicode
 import ./src/catalog
@@ -235,12 +237,28 @@ proof fn net_weight_by_lines(lines: [Line]) {
   if lines.size > 0 { net_weight_by_lines(lines[..lines.size - 1]) }
 }
 
+// If this is merged into its caller, no proof is found that `quote` returns.
+fn lines_for(catalog: Catalog, request: Request, today: Date) -> List<Line> {
+  claim if succeeds { is_best_mix(result, catalog, request, today) }
+  claim if succeeds { are_few_rows(result) and are_whole_lines(result) }
+  claim if fails :unknown_species(name) { request.mix.has(name) and not catalog.species.has(name) }
+
+  lines = request.mix.keys().map(name => line_for(name, request.mix[name], catalog, request, today))
+  proof rows_are_few(lines, catalog, request, today)
+  lines
+}
+
+fn ingredients_of(lines: [Line]) -> List<Ingredient> {
+  // This is `are_few_rows`, which has to be written out to show that the list has room.
+  proved require lines.size <= 10_000 and lines.all(line => line.offers.size <= 1 << 32)
+  claim result == lines.flat_map(line => charged_for(line))
+
+  lines.flat_map(line => line.ingredients())
+}
+
 // Returns none if the price or the net weight is too large.
 fn Quote.of(take lines: List<Line>, blending_fee: Price, square_meters: Area) -> Quote? {
-  proved require lines.size > 0 and every line in lines {
-    line.offers.size > 0 and line.cost.units == line.offers.sum(offer => offer.cost.units)
-  }
-
+  proved require are_few_rows(lines) and are_whole_lines(lines)
   claim (result is none) == is_bag_too_large(old lines, blending_fee)
   claim if result is some(priced) {
     priced.lines == old lines
@@ -254,8 +272,7 @@ fn Quote.of(take lines: List<Line>, blending_fee: Price, square_meters: Area) ->
 
   proof sum_bounds(lines, line => line.cost.units, 0, Int.max_value())
   price = Money.units(try Int.of(lines.sum(line => i128(line.cost.units)) + blending_fee.units))
-  ingredients = lines.flat_map(line => line.ingredients())
-  prove ingredients == lines.flat_map(line => charged_for(line))
+  ingredients = ingredients_of(lines)
   proof net_weight_by_lines(lines)
   Quote { lines, blending_fee, price, label: try Label.of(square_meters, ingredients) }
 }
@@ -287,18 +304,18 @@ fn plain_quote(catalog: Catalog, request: Request, today: Date) -> Quote fails R
 
   claim if fails :too_large { is_too_large(catalog, request, today) }
 
-  lines = request.mix.keys().map(name => line_for(name, request.mix[name], catalog, request, today))
+  lines = lines_for(catalog, request, today)
   Quote.of(lines, catalog.blending_fee, request.square_meters) else fail Refusal.too_large
 }
 
-fn Line.topped_up(self, catalog: Catalog, today: ProofOnly<Date>) -> Line {
-  proved require is_supplied(self, catalog, today)
+fn Line.topped_up(self, species: Species, today: ProofOnly<Date>) -> Line {
+  proved require are_enough(@offers, @cost.units, species, @live_seeds, today)
   claim never panics
-  claim is_supplied(result, catalog, today) and is_cheapest(result, self, catalog)
+  claim are_enough(result.offers, result.cost.units, species, @live_seeds, today)
+  claim is_cheapest(result, self, species)
   claim result.cost <= @cost
 
-  increment = catalog.species[@species].increment_grams
-  raised = @offers.map(offer => top_ups.topped_up(offer, increment))
+  raised = @offers.map(offer => top_ups.topped_up(offer, species.increment_grams))
   prove raised.sum(offer => offer.cost.units) <= @offers.sum(offer => offer.cost.units)
   prove raised.sum(offer => live_in(offer.lot, offer.weight.units))
     >= @offers.sum(offer => live_in(offer.lot, offer.weight.units))
@@ -308,14 +325,14 @@ fn Line.topped_up(self, catalog: Catalog, today: ProofOnly<Date>) -> Line {
 
 // A bag that would be too heavy for Grams is left as it is, so that it isn't refused.
 fn Quote.topped_up(self, catalog: Catalog, today: ProofOnly<Date>) -> Quote {
-  proved require @lines.all(line => is_supplied(line, catalog, today))
+  proved require are_few_rows(@lines) and @lines.all(line => is_supplied(line, catalog, today))
   proved require @blending_fee == catalog.blending_fee and @grams_added == 0 and @money_saved == 0
   claim never panics
   claim is_topped_up(result, self, catalog)
   claim result.lines.all(line => is_supplied(line, catalog, today))
   claim result.blending_fee == @blending_fee and result.label.square_meters == @label.square_meters
 
-  lines = @lines.map(line => line.topped_up(catalog, today))
+  lines = @lines.map(line => line.topped_up(catalog.species[line.species], today))
   prove are_cheapest(lines, @lines, catalog)
   prove lines.sum(line => line.cost.units) <= @lines.sum(line => line.cost.units)
   raised = Quote.of(lines, catalog.blending_fee, @label.square_meters) else return self
@@ -353,12 +370,18 @@ pub fn quote(catalog: Catalog, request: Request, today: Date) -> Quote fails Ref
   // Nobody is promised seed that isn't there.
   claim if succeeds { is_within_stock(result.label, catalog) }
 
+  claim if succeeds {
+    plain_quote(catalog, request, today) returns least
+      and if request.top_up { is_topped_up(result, least, catalog) } else { result == least }
+  }
+
   // So it's refused only for the true reasons that `plain_quote` claims.
   claim if fails refusal {
     plain_quote(catalog, request, today) fails same and same == refusal
   }
 
   plain = plain_quote(catalog, request, today)
+  proof rows_are_few(plain.lines, catalog, request, today)
   priced = if request.top_up { plain.topped_up(catalog, proof_only(today)) } else { plain }
   proof bag_is_within_stock(priced.lines, priced.label, catalog, request, today)
   priced

@@ -13,9 +13,7 @@ import ./units { Grams, SeedCount, Weight }
 
 pub proof fn ordinary_order_is_priced(catalog: Catalog, request: Request, today: Date) {
   require is_ordinary_order(catalog, request, today)
-
-  // `quote` claims that it ends and never panics, so a call that isn't refused returns a price.
-  claim not (quote(catalog, request, today) fails _)
+  claim quote(catalog, request, today) returns _
 
   prove every name, share in request.mix {
     catalog.species.get(name) is some(species)

@@ -1,6 +1,6 @@
 // What topping up does to a whole bag, compared with the same request without it.
 import time { Date }
-import ./catalog { Catalog }
+import ./catalog { Catalog, Species }
 import ./request { Request }
 import ../seedmix { Line, Quote, quote }
 import ./top_ups { is_cheapest_from, is_more_for_less }
@@ -40,16 +40,16 @@ pub spec fn is_raised(line: Line, plain: Line) -> Bool {
 }
 
 // Whether each row has the cheapest weight of its lot, from the plain line's weight up.
-pub spec fn is_cheapest(line: Line, plain: Line, catalog: Catalog) -> Bool {
-  species = catalog.species.get(plain.species) else return false
+pub spec fn is_cheapest(line: Line, plain: Line, species: Species) -> Bool {
   is_raised(line, plain) and every index, offer in line.offers {
     is_cheapest_from(plain.offers[index].weight, offer, species.increment_grams)
   }
 }
 
 pub spec fn are_cheapest(lines: [Line], plain: [Line], catalog: Catalog) -> Bool {
-  lines.size == plain.size
-    and every index, line in lines { is_cheapest(line, plain[index], catalog) }
+  lines.size == plain.size and every index, line in lines {
+    catalog.species.get(line.species) is some(species) and is_cheapest(line, plain[index], species)
+  }
 }
 
 // Whether the net weight wouldn't fit in 64 bits, with every row topped up.
