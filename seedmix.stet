@@ -381,7 +381,6 @@ pub fn quote(catalog: Catalog, request: Request, today: Date) -> Quote fails Ref
   }
 
   plain = plain_quote(catalog, request, today)
-  proof rows_are_few(plain.lines, catalog, request, today)
   priced = if request.top_up { plain.topped_up(catalog, proof_only(today)) } else { plain }
   proof bag_is_within_stock(priced.lines, priced.label, catalog, request, today)
   priced

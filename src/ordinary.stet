@@ -130,12 +130,11 @@ proof fn offers_fit(offers: [Offer], species: Species, seeds: Int, today: Date) 
   prove least * rest.sum(offer => offer.weight.units)
     <= species.seeds_per_gram.units * rest.sum(offer => live_in(offer.lot, offer.weight.units))
   prove first.weight.units >= step
+
+  // The same holds of the first lot, without its last increment.
   prove least * (first.weight.units - step)
     <= species.seeds_per_gram.units * live_in(first.lot, first.weight.units - step)
-  prove offers.sum(offer => offer.weight.units)
-    == first.weight.units + rest.sum(offer => offer.weight.units)
   prove every offer in offers { offer.cost.units <= 5 * offer.weight.units } by {
-    prove is_ordinary_lot(species, offer.lot)
     prove offer.weight.units * offer.per_kg.units <= offer.weight.units * 5_000_000
   }
 
