@@ -22,6 +22,14 @@ Only those plans are tried, so another split may be slightly cheaper. Each lot t
 
 The time grows with the square of a species' short lots. 1,000 take about 0.01 s, and 20,000 about 2 s.
 
+## Topping up
+
+A bag that's just under a quantity break can cost more than a larger one. With `"top_up": true` in the request, lots and weights are first chosen as above. Then each row is taken by itself, and is raised to reach one of its lot's breaks if that saves at least a cent. Of several breaks it takes the cheapest, and on a tie the lighter. The raised weight is a whole number of increments, and has to be in stock.
+
+Other rows stay as they are, and lots that weren't chosen aren't reconsidered, even if one would be cheaper at its own break. So a species that's topped up may hold increments that could be left out.
+
+The bill, the label and a sale use the raised weights, and "Live seeds" still shows what was requested. If any row was raised, the bill has one more line after Price, with the bag's totals: `Topping up adds 6.000 g and saves 3.08`.
+
 ## The command
 
     stet build src/seedmix/main.stet -o tmp/seedmix
@@ -52,13 +60,14 @@ The command exits with 1 if the mix is refused, and 2 for a wrong argument or fi
 
 ## The inputs
 
-Start from [example/catalog.json](example/catalog.json) and [example/request.json](example/request.json). Every field but `breaks` and `stock_grams` is required, and an unknown one is refused.
+Start from [example/catalog.json](example/catalog.json) and [example/request.json](example/request.json). Every field but `breaks`, `stock_grams` and `top_up` is required, and an unknown one is refused.
 
 | Field | Meaning | Decimal places |
 |-|-|-|
 | `square_meters` | The meadow's area | 2 |
 | `seeds_per_square_meter` | The seeding rate, in live seeds of all species together | 0 |
 | `mix` | Each species' percentage of the live seeds. They add up to 100 | 2 |
+| `top_up` | `true` to raise a weight where that costs less, or `false`, which is the default | |
 | `blending_fee` | Charged once for the bag | 2 |
 | `seeds_per_gram` | Seeds in a gram of pure seed | 3 |
 | `increment_grams` | The step in which the species is weighed | 3 |
@@ -88,7 +97,7 @@ pub fn price_tag(catalog_json: Str, today: Date) -> Text {
 }
 ```
 
-A quote has `lines`, `blending_fee`, `price` and `label`, and `bill()` and `label.text()` print them. Each line is a species, with its `live_seeds`, its `cost`, and `offers` that give the `lot`, `weight`, `per_kg` and `cost` of each lot used. `quote` can fail with `unknown_species(name)`, `no_usable_lot(name)`, `not_enough(name, wanted, on_hand)` or `too_large`.
+A quote has `lines`, `blending_fee`, `price` and `label`, and `bill()` and `label.text()` print them. If the request has `top_up: true`, its `grams_added` and `money_saved` say what that did, and they're 0 if nothing was raised. Each line is a species, with its `live_seeds`, its `cost`, and `offers` that give the `lot`, `weight`, `per_kg` and `cost` of each lot used. `quote` can fail with `unknown_species(name)`, `no_usable_lot(name)`, `not_enough(name, wanted, on_hand)` or `too_large`.
 
 `seedmix.sell` takes the same arguments and fails in the same ways. It returns the `quote` and the `catalog` after the sale, which is yours to save.
 
@@ -96,13 +105,20 @@ A quote has `lines`, `blending_fee`, `price` and `label`, and `bill()` and `labe
 
 Proved, of every quote that the library returns:
 
-- It has each requested species once, in the request's order, and each species' lots in the catalog's order. Each weight is a multiple of the species' increment. A species' lots together supply at least the live seed requested, and wouldn't with one increment less of any.
+- It has each requested species once, in the request's order, and each species' lots in the catalog's order. Each weight is a multiple of the species' increment. A species' lots together supply at least the live seed requested. Without `top_up`, they wouldn't with one increment less of any.
 - The bag holds no more of a lot than is in stock.
 - Every lot in it has a test that's current on the day of the sale, and the label's sell-by date is the first of their last valid days.
-- No species costs more than it would from a single lot with a current test and enough in stock, for the least weighable amount of it that's enough. A tie goes to a single lot, then to the test that expires first, and then to the lot listed first. This leaves out a lot whose weight in milligrams wouldn't fit in 64 bits. A species without stock figures comes from one lot.
+- No species costs more than it would from a single lot with a current test and enough in stock, for the least weighable amount of it that's enough. Without `top_up`, a tie goes to a single lot, then to the test that expires first, and then to the lot listed first. This leaves out a lot whose weight in milligrams wouldn't fit in 64 bits. A species without stock figures comes from one lot.
 - Each lot's cost is its weight at the best rate that it reaches, and the price is those costs plus the catalog's fee.
 - The label has the request's area, and the species, lots, test results and weights that are charged for. Its weights add up to its net weight exactly.
 - The label's "Of bag" percentages add up to 100.00, and each is less than 0.01% from its own ingredient's part of the weight.
+
+Proved, of a request with `top_up`, against the same request without it:
+
+- It gets a price or is refused just as that one is, and has the same species, live seeds and lots.
+- Each row is unchanged, or is heavier and costs less.
+- No weighable amount of a row's lot that's in stock, from its first weight up, would cost less than the row does, and no lighter one would cost the same. The exception is a bag whose raised net weight wouldn't fit in 64 bits, which is left as it was.
+- The grams added and the money saved are exactly the differences in net weight and in price. Without `top_up`, both are 0.
 
 Proved, of the library's `sell`:
 
@@ -113,7 +129,7 @@ Proved, of when a mix gets a price:
 
 - It's refused only for a true reason: a requested species isn't in the catalog, or has no usable lot, or has too little stock, or the mix is too large. With too little stock, the seeds wanted and on hand are the true numbers.
 - Too large means that a species' seeds don't fit in 64 bits, or that the net weight or the price doesn't, for lots that meet the rules above. Or it means that no single lot can supply a species at a weight and a cost that fit, while one of its usable lots never runs out or their stock is worth more than 64 bits hold.
-- An ordinary order always gets a price, however many species it has, unless memory runs out. Ordinary is up to 1 km², 10,000 seeds to the m² and a fee of 1,000,000.00. Each species has enough in stock, any counted stock of it is worth up to 1,000,000,000,000.00, and it has an increment of up to 100 kg. Each of its usable lots has at least 100 live seeds in a kilogram and costs up to 50,000.00 for it. These aren't limits of the library, and src/ordinary.stet has the proof.
+- An ordinary order always gets a price, however many species it has, with or without `top_up`. Ordinary is up to 1 km², 10,000 seeds to the m² and a fee of 1,000,000.00. Each species has enough in stock, any counted stock of it is worth up to 1,000,000,000,000.00, and it has an increment of up to 100 kg. Each of its usable lots has at least 100 live seeds in a kilogram and costs up to 50,000.00 for it. These aren't limits of the library, and src/ordinary.stet has the proof. It shows that `quote` returns, and so that no list outgrows Stet's limit. Like any proof here, it takes the machine to have enough memory.
 - `quote`, `sell`, `bill()` and `label.text()` never panic. Running out of memory isn't covered.
 
 It's also proved that the check for a species or a lot that's listed twice compares every pair of names, and that the check on a price list passes just when no break raises the price or contradicts another. So every break is the rate charged at its own weight.
@@ -121,11 +137,11 @@ It's also proved that the check for a species or a lot that's listed twice compa
 The proofs stop at the values in a quote and a sale. Only tested:
 
 - **Which split is chosen:** the rank of short lots, the lot that finishes, the order of putting back, and that the cheapest plan wins.
-- **The printed text.** On drawn mixes, every cell of the bill and the label is compared with a slow model. The printed costs and fee are added up to the printed price, and the printed weights to the net weight. The columns' layout is checked on examples only.
+- **The printed text.** On drawn mixes, every cell of the bill and the label, and the line on topping up, is compared with a slow model. The printed costs and fee are added up to the printed price, and the printed weights to the net weight. The columns' layout is checked on examples only.
 - **Which refusal is given** when several species have a problem, and its wording.
 - **Reading and writing JSON,** which names are refused, and which two read the same.
 - **The command,** including how it finds today's date, and that it doesn't panic. `--sell` is tried with sales at the same time, and with a kill, a power cut and a failing disk at each step of the save.
 
-Whole quotes, sales and refusals are also compared with that model, which shares no code with the library or its claims. The drawn mixes have 1 to 120 species, up to 11 lots of each, with and without stock, and up to 4 breaks to a lot, and use every decimal place that the inputs allow. Scripts price and sell the largest mix, of 10,000 species, and price a species with very many lots or breaks, and one with 1,000 short lots within a second. Another adds the library to a new project, and runs the example above there.
+Whole quotes, sales and refusals are also compared with that model, which shares no code with the library or its claims. The drawn mixes have 1 to 120 species, up to 11 lots of each, with and without stock and `top_up`, and up to 4 breaks to a lot, and use every decimal place that the inputs allow. Scripts price and sell the largest mix, of 10,000 species, with and without `top_up`. They price a species with very many lots or breaks, top up the latter, and price one with 1,000 short lots within a second. Another adds the library to a new project, and runs the example above there.
 
 Checked at run time: the inputs' ranges and rules, such as that the shares add up to 100. JSON that breaks one is refused with the reason, and building such a record in code panics. Each edit of a record checks it again, so fill a large Map or List first, and then put it in the catalog.
