@@ -103,12 +103,16 @@ A quote has `lines`, `blending_fee`, `price` and `label`, and `bill()` and `labe
 
 ## What's proved, and what isn't
 
+Every proof assumes that the machine has enough memory. Seeds, milligrams and cents are counted in 64 bits, and an amount *fits* if they can hold it. For a weight, that's up to 9 billion tonnes.
+
 Proved, of every quote that the library returns:
 
 - It has each requested species once, in the request's order, and each species' lots in the catalog's order. Each weight is a multiple of the species' increment. A species' lots together supply at least the live seed requested. Without `top_up`, they wouldn't with one increment less of any.
 - The bag holds no more of a lot than is in stock.
-- Every lot in it has a test that's current on the day of the sale, and the label's sell-by date is the first of their last valid days.
-- No species costs more than it would from a single lot with a current test and enough in stock, for the least weighable amount of it that's enough. Without `top_up`, a tie goes to a single lot, then to the test that expires first, and then to the lot listed first. This leaves out a lot whose weight in milligrams wouldn't fit in 64 bits. A species without stock figures comes from one lot.
+- Every lot in it has a test that's current on the day of the sale, and the label's sell-by date is the last day on which all those tests are valid.
+- No species costs more than it would from any single lot with a current test and enough in stock, at the least weighable amount that's enough. A lot is passed over if that weight doesn't fit.
+- Without `top_up`, a single lot wins a tie with a split. Between single lots, the test that expires first wins, and then the lot listed first.
+- A species without stock figures comes from one lot.
 - Each lot's cost is its weight at the best rate that it reaches, and the price is those costs plus the catalog's fee.
 - The label has the request's area, and the species, lots, test results and weights that are charged for. Its weights add up to its net weight exactly.
 - The label's "Of bag" percentages add up to 100.00, and each is less than 0.01% from its own ingredient's part of the weight.
@@ -117,7 +121,7 @@ Proved, of a request with `top_up`, against the same request without it:
 
 - It gets a price or is refused just as that one is, and has the same species, live seeds and lots.
 - Each row is unchanged, or is heavier and costs less.
-- No weighable amount of a row's lot that's in stock, from its first weight up, would cost less than the row does, and no lighter one would cost the same. The exception is a bag whose raised net weight wouldn't fit in 64 bits, which is left as it was.
+- Each row has the cheapest weighable amount of its lot that's in stock and no lighter than before. Of two that cost the same, it has the lighter. But if the raised bag's net weight wouldn't fit, no row is raised.
 - The grams added and the money saved are exactly the differences in net weight and in price. Without `top_up`, both are 0.
 
 Proved, of the library's `sell`:
@@ -127,16 +131,19 @@ Proved, of the library's `sell`:
 
 Proved, of when a mix gets a price:
 
-- It's refused only for a true reason: a requested species isn't in the catalog, or has no usable lot, or has too little stock, or the mix is too large. With too little stock, the seeds wanted and on hand are the true numbers.
-- Too large means that a species' seeds don't fit in 64 bits, or that the net weight or the price doesn't, for lots that meet the rules above. Or it means that no single lot can supply a species at a weight and a cost that fit, while one of its usable lots never runs out or their stock is worth more than 64 bits hold.
-- An ordinary order always gets a price, however many species it has, with or without `top_up`. Ordinary is up to 1 km², 10,000 seeds to the m² and a fee of 1,000,000.00. Each species has enough in stock, any counted stock of it is worth up to 1,000,000,000,000.00, and it has an increment of up to 100 kg. Each of its usable lots has at least 100 live seeds in a kilogram and costs up to 50,000.00 for it. These aren't limits of the library, and src/ordinary.stet has the proof. It shows that `quote` returns, and so that no list outgrows Stet's limit. Like any proof here, it takes the machine to have enough memory.
-- `quote`, `sell`, `bill()` and `label.text()` never panic. Running out of memory isn't covered.
+- It's refused only for a true reason: a requested species isn't in the catalog, or has no usable lot, or has too little stock, or the mix is too large. A usable lot has a current test and some live seed. With too little stock, the seeds wanted and on hand are the true numbers.
+- Too large means that a species' seeds don't fit, or that the net weight or the price doesn't, for some choice of lots that meets the rules above. It can also mean that no single lot can supply a species at a weight and a cost that fit. That reason is only given if one of its usable lots never runs out, or the value of its stock doesn't fit.
+- An ordinary order always gets a price, however many species it has, with or without `top_up` (src/ordinary.stet). The library takes larger orders too, but ordinary means:
+  - The meadow is up to 1 km², at up to 10,000 seeds to the m², and the fee is up to 1,000,000.00.
+  - Each species has enough in stock, and an increment of up to 100 kg. Any counted stock of it is worth up to 1,000,000,000,000.00 before breaks.
+  - Each usable lot has at least 100 live seeds in a kilogram, which costs up to 50,000.00.
+- `quote`, `sell`, `bill()` and `label.text()` never panic.
 
 It's also proved that the check for a species or a lot that's listed twice compares every pair of names, and that the check on a price list passes just when no break raises the price or contradicts another. So every break is the rate charged at its own weight.
 
 The proofs stop at the values in a quote and a sale. Only tested:
 
-- **Which split is chosen:** the rank of short lots, the lot that finishes, the order of putting back, and that the cheapest plan wins.
+- **Which split is chosen:** the rank of short lots, the lot that finishes, the order of putting back, and that the cheapest plan wins. The proofs compare a split's cost only with single lots that have enough. A split that isn't tried can cost much less, if it reaches a large quantity break.
 - **The printed text.** On drawn mixes, every cell of the bill and the label, and the line on topping up, is compared with a slow model. The printed costs and fee are added up to the printed price, and the printed weights to the net weight. The columns' layout is checked on examples only.
 - **Which refusal is given** when several species have a problem, and its wording.
 - **Reading and writing JSON,** which names are refused, and which two read the same.
