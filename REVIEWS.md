@@ -21,3 +21,26 @@ None of these breaks a stated rule, but each could hurt someone. The first two h
 4. **A sale parts a catalog from its hard links.** After `ln a.json b.json` and a sale from a.json, b.json still has the old stock, which could be sold again. Symbolic links work.
 
 The open question in NOTES.md, on a bag too heavy for 64 bits, behaves as it's written, and no real order reaches it.
+
+## 2027-01-08, at 5d20268
+
+**No bug found.** This is a second review of the same code, of what the first didn't try.
+
+### Tried
+- 12,000 drawn sales with every amount anywhere from its least value to the limit of 64 bits, against a new exact model. 5,502 were sold, of which 678 had a split and 485 were topped up. 4,114 were too large, and 2,384 had too little stock. Rows, prices, refusals and saved catalogs all agreed.
+- What a save keeps. 1,144 sales had names made of JSON's own quotes, brackets and escapes. Others had exponents, numbers of 400 digits, the years 0000 and 9999, and a byte-order mark. Every value was kept, and so were the file's mode, owner, access list and extended attributes.
+- Closed standard streams, a named pipe, file names of 255 bytes or not in UTF-8, linked folders, mistyped options, and JSON nested a million deep.
+- A sale paused during its turn, while the catalog was edited in place, emptied or moved, or while other sales waited and it was killed. No edit was lost, even one that kept the file's size and modification time.
+- 800 quotes among 800 sales, eight at a time. None failed, and the remainder was exact.
+- Times, changing one argument. 10,000 library quotes took 3 ms, whether the catalog had 100 species or 10,000. 1,000 short lots with 1,000 breaks each took 0.7 s, and a sale of 100 species with 1,000 short lots each took 5 s. Restocking 10,000 species one at a time in code took 7 s, which README.md warns of.
+
+Not tried: a user who may not write the catalog, and sales by different users, since this ran as root.
+
+### For the owner to decide
+An owner could have wanted each of these, but each could hurt someone. The numbers go on from the first review's. The first two have its 100 seeds to the gram, increment of 10 g, 100 seeds to the m², no fee, and 100% purity and germination.
+
+5. **A topped-up bag can charge for a lot that it no longer needs,** since the ticket says that other rows stay. Lot A has 80 g at 90.00. Lot B costs 100.00, or 80.00 from 500 g. For 490 m² with `top_up`, the bag is 80 g of A and 500 g of B, for 47.20, though that B is enough alone. For 500 m² it's just the B, for 40.00. So padding the area still pays, which the ticket set out to end.
+6. **A lot that's listed twice under look-alike names has its stock sold twice.** List "LB-26" and "lb-26", each with 300 g at 100.00, and a sale for 600 m² takes 600 g. NOTES.md says that case counts. The same happens if the second is "LB-26" with the hyphen U+2010 or U+2011, as pasted from a lab's report, and then the two look the same.
+7. **A test may be valid for any length of time, and a lot may be free.** In the example, type BS-24's `valid_through` as 2062-12-31 for 2026-12-31. On 2027-01-07 that expired lot is chosen, and the label says "Sell by 2027-08-31", which hides the slip. Or leave LB-25's `per_kg` at 0, and 690 g of it are given away.
+8. **Without `--date`, a sale keeps the day on which it started,** and it waits for its turn without limit. One that started at 23:59:55 on 7 January, behind a paused sale, went through on the 8th. It sold a lot whose test had expired, with "Sell by 2027-01-07", while a new quote chose another lot.
+9. **A sale that's under way misses two kinds of change to the catalog.** If its symbolic link is pointed at a new file, that sale and those waiting lower the old file's stock, and exit with 0. And a `chmod 600` is undone, so the catalog is readable by all again.
