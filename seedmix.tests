@@ -265,12 +265,19 @@ test "a sale isn't topped up past the stock" {
   expect sale.catalog == catalog_with([("BM-26", "5.999")])
 }
 
-// Tops up a meadow of one species, which takes a gram to the square meter, in steps of 10 g.
-fn top_up_from(lots: [Lot], square_meters: Area) -> Quote {
+// Rye takes a gram to the square meter, in steps of 10 g.
+fn rye_catalog(lots: [Lot]) -> Catalog {
   rye = Species { ..species_of(lots), increment_grams: 10 }
+  Catalog { blending_fee: 0, species: Map.of_pairs([("Rye", rye)]) }
+}
+
+fn rye_request(square_meters: Area, top_up: Bool) -> Request {
   mix = Map<Name, Share>.of_pairs([("Rye", 100)])
-  request = Request { square_meters, seeds_per_square_meter: 100, mix, top_up: true }
-  quote(Catalog { blending_fee: 0, species: Map.of_pairs([("Rye", rye)]) }, request, samples.today)
+  Request { square_meters, seeds_per_square_meter: 100, mix, top_up }
+}
+
+fn top_up_from(lots: [Lot], square_meters: Area) -> Quote {
+  quote(rye_catalog(lots), rye_request(square_meters, top_up: true), samples.today)
 }
 
 test "a break that would cost the same isn't taken" {
@@ -285,11 +292,80 @@ test "of several breaks the cheapest is taken, and on a tie the lighter" {
   expect rows_of(top_up_from([lot_with_breaks([(400, 80), (500, 64)])], 390)) == ["B 400.000 32.00"]
 }
 
-test "one row of a split species is raised, and the other stays" {
-  priced = top_up_from([stocked(lot_of("A", 10), 300), lot_with_breaks([(500, 80)])], 750)
-  expect rows_of(priced) == ["A 300.000 3.00", "B 500.000 40.00"]
-  expect priced.lines[0].cost == 43
-  expect totals_of(priced) == "43.00 50.000 5.00"
+// Tops up from these lots, and then B, which costs 100.00, or 80.00 from 500 g.
+fn top_up_with_b(lots: [Lot], square_meters: Area) -> Quote {
+  top_up_from(lots + [lot_with_breaks([(500, 80)])], square_meters)
+}
+
+test "a lot that's no longer needed leaves the bill, the label and the sale" {
+  catalog = rye_catalog([
+    stocked(lot_of("A", 90, valid_through: "2027-03-01"), 80),
+    Lot {
+      ..lot_of("B", 0, valid_through: "2027-07-01"),
+      price: lot_with_breaks([(500, 80)]).price,
+    },
+  ])
+
+  sale = sell(catalog, rye_request(490, top_up: true), samples.today)
+  expect sale.quote.bill().lines() == [
+    "Species       Live seeds     Weight  Per kg   Cost",
+    "Rye                49000  500.000 g   80.00  40.00",
+    "Blending fee                                  0.00",
+    "Price                                        40.00",
+    "Topping up adds 10.000 g and saves 8.20",
+  ]
+
+  expect sale.quote.label.ingredients.map(item => item.lot) == ["B"]
+  expect sale.quote.label.sell_by() == date("2027-07-01")
+  expect sale.catalog == catalog
+
+  plain = quote(catalog, rye_request(490, top_up: false), samples.today)
+  expect rows_of(plain) == ["A 80.000 7.20", "B 410.000 41.00"]
+  expect plain.price == 48.20
+}
+
+test "a row is cut by what another gains, and the saving is shown though no weight is added" {
+  priced = top_up_with_b([stocked(lot_of("A", 10), 300)], 750)
+  expect rows_of(priced) == ["A 250.000 2.50", "B 500.000 40.00"]
+  expect priced.lines[0].cost == 42.50
+  expect priced.bill().ends_with(" 42.50\nTopping up adds 0.000 g and saves 5.50\n")
+}
+
+test "a row isn't cut so far that losing its break costs more" {
+  (from_grams, row, totals) = each<(Weight, Str, Str)>(
+    (280, "A 280.000 2.80", "42.80 30.000 5.20"),
+    (300, "A 300.000 3.00", "43.00 50.000 5.00"),
+  )
+
+  price = PriceList { per_kg: 50, breaks: [QuantityBreak { from_grams, per_kg: 10 }] }
+  priced = top_up_with_b([Lot { ..stocked(lot_of("A", 0), 300), price }], 750)
+  expect rows_of(priced) == [row, "B 500.000 40.00"]
+  expect totals_of(priced) == totals
+}
+
+test "cutting poorer seed makes the bag lighter" {
+  priced = top_up_with_b([stocked(lot_of("A", 8, germination: 50), 300)], 600)
+  expect rows_of(priced) == ["A 200.000 1.60", "B 500.000 40.00"]
+  expect totals_of(priced) == "41.60 -50.000 5.80"
+  expect priced.bill().ends_with("\nTopping up removes 50.000 g and saves 5.80\n")
+}
+
+test "rows are cut from the last to the first" {
+  priced = top_up_with_b([stocked(lot_of("C", 5), 120), stocked(lot_of("A", 10), 60)], 600)
+  expect rows_of(priced) == ["C 100.000 0.50", "B 500.000 40.00"]
+  expect totals_of(priced) == "40.50 0.000 2.70"
+}
+
+// README.md gives this example.
+test "topping up can reach a split that's much cheaper than any that's tried without it" {
+  lots = [stocked(lot_of("A", 49), 200), stocked(lot_with_breaks([(900, 50)]), 900)]
+  priced = top_up_from(lots, 1000)
+  expect rows_of(priced) == ["A 100.000 4.90", "B 900.000 45.00"]
+  expect totals_of(priced) == "49.90 0.000 39.90"
+
+  plain = quote(rye_catalog(lots), rye_request(1000, top_up: false), samples.today)
+  expect rows_of(plain) == ["A 200.000 9.80", "B 800.000 80.00"]
+  expect plain.price == 89.80
 }
 
 test "a lot that wasn't chosen isn't reconsidered" {
