@@ -15,7 +15,7 @@ import ./src/prices
 import ./src/request { is_asked_for }
 import ./src/sales { is_lowered, is_within_stock }
 import ./src/stock { falls_short, has_enough, live_in }
-import ./src/top_up_rules { are_cheapest, is_cheapest, is_topped_up }
+import ./src/top_up_rules { are_cheapest, has_nothing_to_cut, is_cheapest, is_topped_up }
 import ./src/top_ups
 import ./src/units
 import ./src/within_stock { bag_is_within_stock }
@@ -366,6 +366,9 @@ pub fn quote(catalog: Catalog, request: Request, today: Date) -> Quote fails Ref
   }
 
   claim if succeeds { result.price >= catalog.blending_fee }
+
+  // Nobody pays for seed that the meadow could do without.
+  claim if succeeds { has_nothing_to_cut(result.lines, catalog) }
 
   // Nobody is promised seed that isn't there.
   claim if succeeds { is_within_stock(result.label, catalog) }

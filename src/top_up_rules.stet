@@ -3,7 +3,7 @@ import time { Date }
 import ./catalog { Catalog, Species }
 import ./request { Request }
 import ../seedmix { Line, Quote, quote }
-import ./top_ups { is_cheapest_from, is_more_for_less }
+import ./top_ups { has_no_cheaper_cut, is_cheapest_from, is_more_for_less }
 
 pub proof fn topping_up_only_saves(catalog: Catalog, request: Request, today: Date) {
   spec without = Request { ..request, top_up: false }
@@ -57,5 +57,13 @@ spec fn is_too_heavy_to_raise(plain: [Line], catalog: Catalog) -> Bool {
   any lines: List<Line> {
     are_cheapest(lines, plain, catalog)
       and lines.sum(line => line.offers.sum(offer => offer.weight.units)) > Int.max_value()
+  }
+}
+
+// Whether no row of the bag could be cut to cost less, and still leave its species enough.
+pub spec fn has_nothing_to_cut(lines: [Line], catalog: Catalog) -> Bool {
+  every line in lines {
+    catalog.species.get(line.species) is some(species)
+      and has_no_cheaper_cut(line.offers, species, line.live_seeds)
   }
 }

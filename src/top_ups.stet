@@ -1,9 +1,10 @@
 // Raises the weight of a lot to one of its quantity breaks, where more seed costs less.
-import ./catalog { Lot }
+import ./catalog { Lot, Species }
 import ./offers { Offer }
 import ./prices { cents_at, cents_for }
-import ./stock { is_in_stock }
-import ./units { Grams, Weight }
+import ./stock { is_in_stock, live_in }
+import ./units { Grams, Stock, Weight }
+import ./weighing { supplies }
 
 spec fn can_weigh_out(lot: Lot, weight: Weight, increment: Weight) -> Bool {
   weight.units % increment.units == 0 and is_in_stock(lot, weight.units)
@@ -27,6 +28,27 @@ pub spec fn is_cheapest_from(least: Weight, offer: Offer, increment: Weight) -> 
   every weight: Weight {
     if weight >= least and can_weigh_out(offer.lot, weight, increment) {
       (offer.cost.units, offer.weight) <= (cents_for(offer.lot.price, weight), weight)
+    }
+  }
+}
+
+// What this much of the lot costs. None of it costs nothing.
+spec fn cents_of(lot: Lot, amount: Stock) -> Int {
+  if amount > 0 { cents_for(lot.price, amount) } else { 0 }
+}
+
+// Whether no offer could be cut to a weighable amount, or to nothing, so that it costs less and the
+// offers still hold the seeds.
+pub spec fn has_no_cheaper_cut(offers: [Offer], species: Species, seeds: Int) -> Bool {
+  live = offers.sum(offer => live_in(offer.lot, offer.weight.units))
+  every offer in offers {
+    every amount: Stock {
+      left = live - live_in(offer.lot, offer.weight.units - amount.units)
+      if amount < offer.weight
+          and amount.units % species.increment_grams.units == 0
+          and supplies(left, species.seeds_per_gram, seeds) {
+        cents_of(offer.lot, amount) >= offer.cost.units
+      }
     }
   }
 }
