@@ -1,7 +1,7 @@
 # Notes
 
 ## Open questions
-- **What if topping up would make the bag too heavy for 64 bits of milligrams?** That takes breaks at billions of tonnes of nearly free seed. Raising those rows would have an ordinary order refused, where it gets a price without `top_up`. So no row of that bag is raised.
+None.
 
 ## Rules that must always hold
 1. A species' lots together supply at least the live seed that I asked for.
@@ -15,13 +15,15 @@
 9. No bag holds more of a lot than is in stock.
 10. After a sale, each stocked lot's remainder plus its weight on the label is exactly what it had. Every other value in the catalog is kept, and so is the order of species and lots.
 11. A quote changes nothing, and nor does a sale that's refused or can't be saved, apart from a disk that fails at the very end, as below. A sale is saved before it's printed, and simultaneous sales act as if one came after the other.
-12. Topping up never changes which lots I get, never lowers a weight, and raises one only if that row then costs less.
+12. A topped-up species has at least the live seed that I asked for, only from lots that it would have had anyway. It's unchanged or costs less, and no row could be cut to cost less and still leave enough.
 13. The grams added and the money saved are exactly the differences from the same request without `top_up`, in net weight and in price.
 
 ## Other rules
 - Without `top_up`, a weight isn't raised to reach a quantity break. So a bag just under a break can cost more than a slightly larger one: the example mix costs 112.00 for 528 m², and 104.84 for 533 m².
 - A break that falls between two increments is topped up to the heavier one, and is judged by what that weight costs. A break is passed over if that weight isn't in stock, or doesn't fit in 64 bits.
 - Topping up may add any amount of seed, and so change the bag's proportions, to save a cent.
+- If raising rows would make the bag too heavy for 64 bits of milligrams, no row of it is raised or cut, even if cutting would have made it fit.
+- A raised row can be cut too, even below its weight without `top_up`. A row that costs 0.00 is never cut, since that saves nothing.
 - A request that's refused without `top_up` is refused in the same way with it, even where topping up would bring its price within 64 bits.
 - No lot with any live seed is too poor to sell. One with 1% germination wins if it's cheap enough, and a purity that's typed as 0.85 is taken for 0.85%.
 - Rounding up may change a small meadow's proportions by any amount, and there's no least order.

@@ -26,9 +26,11 @@ The time grows with the square of a species' short lots. 1,000 take about 0.01 s
 
 A bag that's just under a quantity break can cost more than a larger one. With `"top_up": true` in the request, lots and weights are first chosen as above. Then each row is taken by itself, and is raised to reach one of its lot's breaks if that saves at least a cent. Of several breaks it takes the cheapest, and on a tie the lighter. The raised weight is a whole number of increments, and has to be in stock.
 
-Other rows stay as they are, and lots that weren't chosen aren't reconsidered, even if one would be cheaper at its own break. So a species that's topped up may hold increments that could be left out.
+Then each species' rows are taken in turn, from its last on the bill to its first. Each is cut to the weighable amount that costs least and still leaves the species enough live seed, and on a tie to the lighter, if that saves at least a cent. A row that's cut to nothing leaves the bill and the label, and doesn't set the sell-by date.
 
-The bill, the label and a sale use the raised weights, and "Live seeds" still shows what was requested. If any row was raised, the bill has one more line after Price, with the bag's totals: `Topping up adds 6.000 g and saves 3.08`.
+Lots that weren't chosen aren't reconsidered, even if one would be cheaper at its own break. A species that's topped up may hold increments that it doesn't need, where leaving them out would save nothing.
+
+The bill, the label and a sale use the final weights, and "Live seeds" still shows what was requested. If any money was saved, the bill has one more line after Price, with the bag's totals: `Topping up adds 6.000 g and saves 3.08`. It may add 0.000 g, and if the bag got lighter it reads `Topping up removes 50.000 g and saves 5.80`.
 
 ## The command
 
@@ -97,7 +99,7 @@ pub fn price_tag(catalog_json: Str, today: Date) -> Text {
 }
 ```
 
-A quote has `lines`, `blending_fee`, `price` and `label`, and `bill()` and `label.text()` print them. If the request has `top_up: true`, its `grams_added` and `money_saved` say what that did, and they're 0 if nothing was raised. Each line is a species, with its `live_seeds`, its `cost`, and `offers` that give the `lot`, `weight`, `per_kg` and `cost` of each lot used. `quote` can fail with `unknown_species(name)`, `no_usable_lot(name)`, `not_enough(name, wanted, on_hand)` or `too_large`.
+A quote has `lines`, `blending_fee`, `price` and `label`, and `bill()` and `label.text()` print them. If the request has `top_up: true`, its `grams_added` and `money_saved` say what that did, and they're 0 if nothing was raised. `grams_added` is negative if the bag got lighter. Each line is a species, with its `live_seeds`, its `cost`, and `offers` that give the `lot`, `weight`, `per_kg` and `cost` of each lot used. `quote` can fail with `unknown_species(name)`, `no_usable_lot(name)`, `not_enough(name, wanted, on_hand)` or `too_large`.
 
 `seedmix.sell` takes the same arguments and fails in the same ways. It returns the `quote` and the `catalog` after the sale, which is yours to save.
 

@@ -55,6 +55,7 @@ pub type Area = units.Area
 pub data Line { species: Name, live_seeds: SeedCount, offers: List<Offer>, cost: Price }
 
 // `grams_added` and `money_saved` are what topping up did to the net weight and the price.
+// `grams_added` is negative if the bag got lighter.
 pub type Quote {
   pub readonly lines: List<Line>,
   pub readonly blending_fee: Money,
@@ -323,7 +324,14 @@ fn Line.topped_up(self, species: Species, today: ProofOnly<Date>) -> Line {
   Line { species: @species, live_seeds: @live_seeds, offers: raised, cost }
 }
 
-// A bag that would be too heavy for Grams is left as it is, so that it isn't refused.
+fn Line.cut_back(self, species: Species, today: ProofOnly<Date>) -> Line {
+  kept = top_ups.cut_back(@offers, species, @live_seeds)
+  cost = Money.units(kept.sum(offer => offer.cost.units))
+  Line { species: @species, live_seeds: @live_seeds, offers: kept, cost }
+}
+
+// Raises rows, and then cuts what that has made spare. A bag that raising would make too heavy for
+// Grams is left as it is, so that it isn't refused.
 fn Quote.topped_up(self, catalog: Catalog, today: ProofOnly<Date>) -> Quote {
   proved require are_few_rows(@lines) and @lines.all(line => is_supplied(line, catalog, today))
   proved require @blending_fee == catalog.blending_fee and @grams_added == 0 and @money_saved == 0
@@ -332,14 +340,19 @@ fn Quote.topped_up(self, catalog: Catalog, today: ProofOnly<Date>) -> Quote {
   claim result.lines.all(line => is_supplied(line, catalog, today))
   claim result.blending_fee == @blending_fee and result.label.square_meters == @label.square_meters
 
-  lines = @lines.map(line => line.topped_up(catalog.species[line.species], today))
-  prove are_cheapest(lines, @lines, catalog)
+  raised = @lines.map(line => line.topped_up(catalog.species[line.species], today))
+  prove are_cheapest(raised, @lines, catalog)
+  milligrams = raised.sum(line => line.offers.sum(offer => i128(offer.weight.units)))
+  if milligrams > Int.max_value() { return self }
+
+  lines = raised.map(line => line.cut_back(catalog.species[line.species], today))
   prove lines.sum(line => line.cost.units) <= @lines.sum(line => line.cost.units)
-  raised = Quote.of(lines, catalog.blending_fee, @label.square_meters) else return self
+  cheaper = Quote.of(lines, catalog.blending_fee, @label.square_meters)
+    else panic("cutting adds no weight and no cost")
   Quote {
-    ..raised,
-    grams_added: raised.label.net_weight - @label.net_weight,
-    money_saved: @price - raised.price,
+    ..cheaper,
+    grams_added: cheaper.label.net_weight - @label.net_weight,
+    money_saved: @price - cheaper.price,
   }
 }
 
@@ -419,6 +432,7 @@ pub fn Quote.bill(self) -> Text {
   rows.push(["Blending fee", "", "", "", "{@blending_fee}"])
   rows.push(["Price", "", "", "", "{@price}"])
   columns = unicode.format_table(rows, [:left, :right, :right, :right, :right])
-  if @grams_added == 0 { return columns }
-  "{columns}Topping up adds {@grams_added} g and saves {@money_saved}\n"
+  if @money_saved == 0 { return columns }
+  verb = if @grams_added < 0 { "removes" } else { "adds" }
+  "{columns}Topping up {verb} {"{@grams_added}".trim_prefix("-")} g and saves {@money_saved}\n"
 }

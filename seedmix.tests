@@ -390,6 +390,12 @@ test "a bag that would be too heavy to hold isn't topped up, and still gets its 
   expect totals_of(top_up_to(most - 20, 20.001)) == "7.00 0.000 0.00"
 }
 
+test "nor is one that would only fit once it was cut" {
+  most = Grams.units(Int.max_value())
+  lots = [stocked(lot_of("A", 90), 80), lot_with_breaks([(most - 10, 0)])]
+  expect totals_of(top_up_from(lots, 490)) == "48.20 0.000 0.00"
+}
+
 test "a price that's too large without topping up is refused with it too" {
   costly = Catalog { ..example_catalog(), blending_fee: Money.units(Int.max_value()) - 99.08 }
   expect quote(costly, top_up_request(), samples.today) fails :too_large

@@ -47,6 +47,10 @@ fn can_sell(sack: Sack) -> Bool {
 
 fn whole_steps(plant: Plant, stock: Int) -> Int { stock - stock % plant.step_milligrams }
 
+fn weighed_up(plant: Plant, milligrams: Int) -> Int {
+  whole_steps(plant, milligrams - 1) + plant.step_milligrams
+}
+
 // Returns the live seeds on hand, if they're too few.
 pub fn clerk_finds_too_few(plant: Plant, seeds: i128) -> Int? {
   var live = i128(0)
@@ -145,7 +149,7 @@ fn clerk_tops_up(pick: Pick) -> Pick {
   sack = pick.plant.sacks[pick.sack]
   var choices: List<Pick> = [pick]
   for tier in sack.tiers {
-    milligrams = whole_steps(pick.plant, tier.milligrams - 1) + pick.plant.step_milligrams
+    milligrams = weighed_up(pick.plant, tier.milligrams)
     if milligrams <= pick.milligrams or (sack.stock is some(stock) and stock < milligrams) {
       continue
     }
@@ -155,6 +159,30 @@ fn clerk_tops_up(pick: Pick) -> Pick {
   }
 
   choices.min_by(choice => (choice.cents, choice.milligrams)) else never
+}
+
+// Takes one plant's picks from the last to the first. Each is tipped back, and weighed again for
+// what the others leave, or up to any break that it had reached.
+fn clerk_cuts(raised: [Pick]) -> List<Pick> {
+  var picks = copy raised
+  for index, pick in reverse raised {
+    picks[index].milligrams = 0
+    scoops = picks.map(other => Scoop { sack: other.sack, milligrams: other.milligrams })
+    wanted = still_wanted(pick.plant, pick.seeds, scoops)
+    sack = pick.plant.sacks[pick.sack]
+    least = if wanted > 0 { Int(clerk_weighs(pick.plant, sack, wanted)) } else { 0 }
+    amounts = [least] + sack.tiers.map(tier => weighed_up(pick.plant, tier.milligrams))
+    cuts = amounts
+      .filter(milligrams => least <= milligrams < pick.milligrams)
+      .filter_map(milligrams => clerk_charges(pick.plant, pick.seeds, Scoop {
+        sack: pick.sack,
+        milligrams,
+      }))
+      .filter(cut => cut.cents < pick.cents)
+    picks[index] = cuts.min_by(cut => (cut.cents, cut.milligrams)) else pick
+  }
+
+  picks.filter(pick => pick.milligrams > 0)
 }
 
 pub data Bag {
@@ -172,14 +200,19 @@ pub fn clerk_fills(order: Order) -> Bag {
   if not order.top_up { return Bag { picks, milligrams, cents } }
 
   raised = picks.map(clerk_tops_up)
-  heavier = Int.of(raised.sum(pick => i128(pick.milligrams)))
-    else return Bag { picks, milligrams, cents }
-  cheaper = raised.sum(pick => pick.cents) + order.fee_cents
+  if raised.sum(pick => i128(pick.milligrams)) > Int.max_value() {
+    return Bag { picks, milligrams, cents }
+  }
+
+  kept =
+    order.plants.flat_map(plant => clerk_cuts(raised.filter(pick => pick.plant.name == plant.name)))
+  net = kept.sum(pick => pick.milligrams)
+  cheaper = kept.sum(pick => pick.cents) + order.fee_cents
   Bag {
-    picks: raised,
-    milligrams: heavier,
+    picks: kept,
+    milligrams: net,
     cents: cheaper,
-    milligrams_added: heavier - milligrams,
+    milligrams_added: net - milligrams,
     cents_saved: cents - cheaper,
   }
 }
@@ -267,6 +300,36 @@ test "a few small lots are topped up as the clerk tops them up" (seeds: u8) {
   })
 
   expect_clerks_answer(Order { ..rye_order(sacks, Int(seeds) + 1), top_up: true })
+}
+
+// Every lot is short here, so several rows are raised and cut. Some are so cheap that cuts tie, or
+// save nothing.
+test "a split is topped up and cut as the clerk does it" {
+  sacks = List.filled_by(2 + Sim.below(5), _ => {
+    base_rate = sim.one_of([0, 200, 3000, 3000, 20_000])
+    var tiers = List<Tier>(), milligrams = 0, cents_per_kg = base_rate
+    for _ in 0..Sim.below(4) {
+      milligrams += 1000 * (1 + Sim.below(12))
+      cents_per_kg = cents_per_kg * (1 + Sim.below(4)) / 4
+      tiers.push(Tier { milligrams, cents_per_kg })
+    }
+
+    Sack {
+      purity: 10_000,
+      germination: sim.one_of([2550, 5000, 10_000]),
+      tested_in: 0,
+      expires_in: 0,
+      cents_per_kg: base_rate,
+      tiers,
+      stock: milligrams + 1000 * (1 + Sim.below(6)),
+    }
+  })
+
+  on_hand = sacks.sum(sack => (sack.stock else 0) * sack.germination) / 1_000_000
+  expect_clerks_answer(Order {
+    ..rye_order(sacks, 1 + on_hand * (50 + Sim.below(45)) / 100),
+    top_up: true,
+  })
 }
 
 // Small round numbers make ties, exact fits and surpluses common.

@@ -9,6 +9,8 @@ import ./weighing { LiveWeight, is_just_enough, supplies, weight_for }
 // What's sold of one lot. `per_kg` is the rate after any breaks.
 pub data Offer { lot: Lot, weight: Weight, per_kg: Price, cost: Price }
 
+internal fn Offer.live_weight(self) -> LiveWeight { i128(@weight.units) * @lot.live_part() }
+
 // An offer that has its lot's position in the species, and not a copy of the lot.
 pub data Pick { position: Size, weight: Weight, cost: Price }
 

@@ -14,7 +14,7 @@ import ./stock {
   never_runs_out, sellable, stock_value,
 }
 import ./units { Grams, Money, Price, SeedCount, Stock, Weight }
-import ./weighing { LivePart, LiveWeight, live_weight_of, supplies }
+import ./weighing { LivePart, LiveWeight, least_left, live_weight_of, supplies }
 
 // Whether the offers fill the need, for a total of `cents` that no single lot would beat.
 pub spec fn is_good_fill(
@@ -127,17 +127,6 @@ fn charge(species: Species, weights: [Stock]) -> Plan? {
   Plan { picks, cost: Money.units(cents) }
 }
 
-// Returns what's left of the lot's weight once every increment that's spare has gone back.
-fn ShortLot.trimmed(self, increment: Weight, spare: LiveWeight) -> Stock {
-  proved require @part > 0 and @weight.units % increment.units == 0
-  claim result <= @weight and result.units % increment.units == 0
-  claim (@weight.units - result.units) * @part <= spare
-  claim result == 0 or spare - (@weight.units - result.units) * @part < increment.units * @part
-
-  steps = min(spare / (i128(increment.units) * @part), @weight.units / increment.units)
-  @weight - Grams.units(Int(steps) * increment.units)
-}
-
 // From the last emptied lot to the first, puts back every increment that the surplus covers.
 fn put_back(species: Species, emptied: [ShortLot], edit weights: [Stock], surplus: LiveWeight) {
   proved require are_apart(emptied)
@@ -171,7 +160,7 @@ fn put_back(species: Species, emptied: [ShortLot], edit weights: [Stock], surplu
     }
 
     spec before = weights
-    kept = lot.trimmed(species.increment_grams, spare)
+    kept = least_left(lot.weight, lot.part, species.increment_grams, spare)
     weights[lot.position] = kept
     spare -= i128((lot.weight - kept).units) * lot.part
     proof one_weight_differs(species, before, weights, lot.position)

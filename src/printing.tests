@@ -55,7 +55,7 @@ test "the printed costs and fee add up to the printed price, for the weights on 
   bill = bill_cells(quote)
   label = cells_of(quote.label.text())
   rows = label.size - 4
-  expect bill.size == rows + if quote.grams_added > 0 { 4 } else { 3 }
+  expect bill.size == rows + if quote.money_saved > 0 { 4 } else { 3 }
   charged = bill[1..=rows]
   expect charged.sum(row => cents(row[4])) + cents(bill[rows + 1][1]) == cents(bill[rows + 2][1])
   expect charged.sum(row => milligrams(row[2])) == milligrams(label[rows + 2][1])
@@ -86,12 +86,14 @@ test "every cell of the bill is the clerk's" (size: MixSize, has_stock: Bool, to
 
   expect bill[rows + 1] is ["Blending fee", fee] and cents(fee) == order.fee_cents
   expect bill[rows + 2] is ["Price", price] and cents(price) == bag.cents
-  if bag.milligrams_added == 0 {
+  if bag.cents_saved == 0 {
     expect bill.size == rows + 3
   } else {
-    added = "{bag.milligrams_added / 1000}.{(bag.milligrams_added % 1000).zero_pad(3)}"
+    verb = if bag.milligrams_added < 0 { "removes" } else { "adds" }
+    change = bag.milligrams_added.abs()
+    grams = "{change / 1000}.{(change % 1000).zero_pad(3)}"
     saved = "{bag.cents_saved / 100}.{(bag.cents_saved % 100).zero_pad(2)}"
-    expect bill[rows + 3..] == [["Topping up adds {added} g and saves {saved}"]]
+    expect bill[rows + 3..] == [["Topping up {verb} {grams} g and saves {saved}"]]
   }
 }
 

@@ -1,10 +1,11 @@
-// Raises the weight of a lot to one of its quantity breaks, where more seed costs less.
+// Raises the weight of a lot to one of its quantity breaks, where more seed costs less, and then
+// cuts the seed that the species no longer needs.
 import ./catalog { Lot, Species }
 import ./offers { Offer }
 import ./prices { cents_at, cents_for }
 import ./stock { is_in_stock, live_in }
-import ./units { Grams, Stock, Weight }
-import ./weighing { supplies }
+import ./units { Grams, SeedCount, Stock, Weight }
+import ./weighing { least_left, live_weight_of, supplies }
 
 spec fn can_weigh_out(lot: Lot, weight: Weight, increment: Weight) -> Bool {
   weight.units % increment.units == 0 and is_in_stock(lot, weight.units)
@@ -20,6 +21,11 @@ spec fn is_charged(offer: Offer, increment: Weight) -> Bool {
 pub spec fn is_more_for_less(raised: Offer, offer: Offer) -> Bool {
   raised == offer
     or (raised.lot == offer.lot and raised.weight > offer.weight and raised.cost < offer.cost)
+}
+
+// Whether the offer is unchanged, or is another amount of the same lot for less money.
+pub spec fn is_same_or_cheaper(after: Offer, offer: Offer) -> Bool {
+  after == offer or (after.lot == offer.lot and after.cost < offer.cost)
 }
 
 // Whether no weight of the lot from `least` up would cost less than the offer, and no lighter one
@@ -69,30 +75,41 @@ fn weight_reaching(target: Weight, lot: Lot, increment: Weight) -> Weight? {
   weight
 }
 
-// Returns the offer at the break that costs least, and on a tie at the lighter one. It's unchanged
-// if no break would save a cent.
-pub fn topped_up(offer: Offer, increment: Weight) -> Offer {
-  proved require is_charged(offer, increment)
-  claim is_charged(result, increment)
-  claim is_more_for_less(result, offer)
-  claim is_cheapest_from(offer.weight, result, increment)
+// Returns the offer at the weight from `least` up that costs least, and on a tie at the lighter
+// one. It's unchanged if that wouldn't save a cent.
+fn cheapest_from(least: Weight, offer: Offer, increment: Weight) -> Offer {
+  proved require is_charged(offer, increment) and can_weigh_out(offer.lot, least, increment)
+  claim is_charged(result, increment) and is_same_or_cheaper(result, offer)
+  claim result == offer or (result.weight >= least and is_cheapest_from(least, result, increment))
+  claim every weight: Weight {
+    if weight >= least and can_weigh_out(offer.lot, weight, increment) {
+      result.cost.units <= cents_for(offer.lot.price, weight)
+    }
+  }
 
   lot = offer.lot
   var best_weight = offer.weight, best_cost = offer.cost
+  if lot.price.cost_of(least) is some(cost) and cost < best_cost {
+    best_weight = least
+    best_cost = cost
+  }
+
   for index, tier in lot.price.breaks {
     invariant can_weigh_out(lot, best_weight, increment)
     invariant best_cost.units >= cents_for(lot.price, best_weight)
-    invariant (best_weight == offer.weight and best_cost == offer.cost)
-      or (best_weight > offer.weight and best_cost < offer.cost)
+    invariant best_cost == offer.cost or (best_weight >= least and best_cost < offer.cost)
+    invariant best_cost.units < cents_for(lot.price, least)
+      or (best_cost.units == cents_for(lot.price, least)
+        and (best_weight == least or best_cost == offer.cost))
     invariant every done in lot.price.breaks[..index] {
       every other: Weight {
-        if offer.weight < done.from_grams <= other and can_weigh_out(lot, other, increment) {
+        if least < done.from_grams <= other and can_weigh_out(lot, other, increment) {
           (best_cost.units, best_weight) <= (cents_at(done.per_kg, other), other)
         }
       }
     }
 
-    if tier.from_grams <= offer.weight { continue }
+    if tier.from_grams <= least { continue }
     weight = weight_reaching(tier.from_grams, lot, increment) else continue
 
     // Looking up each weight's rate would take quadratic time. If a weight reaches a better break
@@ -104,5 +121,47 @@ pub fn topped_up(offer: Offer, increment: Weight) -> Offer {
     }
   }
 
+  if best_cost == offer.cost { return offer }
   Offer { lot, weight: best_weight, per_kg: lot.price.rate_for(best_weight), cost: best_cost }
+}
+
+// Returns the offer at the break that costs least, and on a tie at the lighter one. It's unchanged
+// if no break would save a cent.
+pub fn topped_up(offer: Offer, increment: Weight) -> Offer {
+  proved require is_charged(offer, increment)
+  claim is_charged(result, increment)
+  claim is_more_for_less(result, offer)
+  claim is_cheapest_from(offer.weight, result, increment)
+
+  cheapest_from(offer.weight, offer, increment)
+}
+
+// Returns the offer at the amount that costs least, of those that give up no more than the `spare`
+// live weight. It's none if that amount is nothing, and unchanged if no cut would save a cent.
+fn cut(offer: Offer, increment: Weight, spare: i128) -> Offer? {
+  proved require is_charged(offer, increment) and offer.lot.live_part() > 0 and spare >= 0
+
+  // The offer has been topped up, so only a lighter amount can be cheaper.
+  proved require is_cheapest_from(offer.weight, offer, increment)
+
+  if offer.cost == 0 { return offer }
+  least = try Weight.of(least_left(offer.weight, offer.lot.live_part(), increment, spare))
+  if least == offer.weight { offer } else { cheapest_from(least, offer, increment) }
+}
+
+// Cuts each of a species' topped-up offers in turn, from the last to the first.
+pub fn cut_back(offers: [Offer], species: Species, seeds: SeedCount) -> List<Offer> {
+  wanted = live_weight_of(seeds, species.seeds_per_gram)
+  var spare = offers.sum(offer => offer.live_weight()) - wanted, kept = List<Offer>()
+  for offer in reverse offers {
+    lighter = cut(offer, species.increment_grams, spare)
+    spare -= offer.live_weight()
+    if take lighter is some(left) {
+      spare += left.live_weight()
+      kept.push(left)
+    }
+  }
+
+  kept.reverse()
+  kept
 }

@@ -1,6 +1,6 @@
 import ./prices { PriceList, QuantityBreak }
 import ./samples { lot_of, lot_with_breaks, stocked }
-import ./units { Price }
+import ./units { Money, Price }
 
 // Tops up this weight of the lot, and returns its weight, rate and cost.
 fn raised(lot: Lot, weight: Weight, increment: Weight = 10) -> Text {
@@ -52,6 +52,35 @@ test "a break is passed over if its weight isn't in stock" {
   expect raised(stocked(lot, 500), 390) == "500.000 60.00 30.00"
   expect raised(stocked(lot, 499.999), 390) == "400.000 80.00 32.00"
   expect raised(stocked(lot, 399.999), 390) == "390.000 100.00 39.00"
+}
+
+// Cuts this weight of the lot, of which `spare` isn't needed, and returns its weight and cost.
+fn cut_by(lot: Lot, weight: Weight, spare: Stock) -> Text {
+  cost = lot.price.cost_of(weight) else panic("that cost fits")
+  offer = Offer { lot, weight, per_kg: lot.price.rate_for(weight), cost }
+  left = cut(offer, 10, i128(spare.units) * lot.live_part()) else return "nothing"
+  "{left.weight} {left.cost}"
+}
+
+test "only whole increments are cut" {
+  expect cut_by(lot_of("a", 10), 300, 9.999) == "300.000 3.00"
+  expect cut_by(lot_of("a", 10), 300, 299.999) == "10.000 0.10"
+  expect cut_by(lot_of("a", 10), 300, each<Stock>(300, 301)) == "nothing"
+}
+
+test "a cut has to save a cent, and of two that cost the same the lighter is taken" {
+  expect cut_by(lot_of("a", 0), 300, 300) == "300.000 0.00"
+  expect cut_by(lot_of("a", 0.1), 300, 50) == "300.000 0.03"
+  expect cut_by(lot_of("a", 0.1), 300, 100) == "200.000 0.02"
+  expect cut_by(lot_with_breaks([(500, 80)]), 500, 100) == "500.000 40.00"
+  expect cut_by(lot_with_breaks([(500, 80)]), 600, 190) == "500.000 40.00"
+  expect cut_by(lot_with_breaks([(500, 80)]), 600, 200) == "400.000 40.00"
+}
+
+test "a cut stops at a break if less would cost too much to hold" {
+  breaks = [QuantityBreak { from_grams: 5000, per_kg: 1 }]
+  price = PriceList { per_kg: Money.units(Int.max_value()), breaks }
+  expect cut_by(Lot { ..lot_of("a", 0), price }, 6000, 2000) == "5000.000 5.00"
 }
 
 test "a break is passed over if its weight or its cost is too large to hold" {

@@ -1,5 +1,5 @@
 // Turns a number of live seeds into a weight of bulk seed that a scale can measure.
-import ./units { Grams, SeedCount, SeedsPerGram, Weight }
+import ./units { Grams, SeedCount, SeedsPerGram, Stock, Weight }
 
 // The part of bulk seed's weight that's pure, living seed. It's purity × germination, each in
 // hundredths of a percent.
@@ -47,4 +47,16 @@ pub fn weight_for(wanted: LiveWeight, part: LivePart, increment: Weight) -> Weig
 
   steps = try wanted.div_round(i128(increment.units) * part, :ceiling)
   Grams.units(try Int.of(steps * increment.units))
+}
+
+// Returns what's left of the weight once every increment that the `spare` live weight covers has
+// gone back.
+pub fn least_left(weight: Weight, part: LivePart, increment: Weight, spare: i128) -> Stock {
+  proved require part > 0 and weight.units % increment.units == 0 and spare >= 0
+  claim result <= weight and result.units % increment.units == 0
+  claim (weight.units - result.units) * part <= spare
+  claim result == 0 or spare - (weight.units - result.units) * part < increment.units * part
+
+  steps = min(spare / (i128(increment.units) * part), weight.units / increment.units)
+  weight - Grams.units(Int(steps) * increment.units)
 }
