@@ -110,6 +110,7 @@ Every proof assumes that the machine has enough memory. Seeds, milligrams and ce
 Proved, of every quote that the library returns:
 
 - It has each requested species once, in the request's order, and each species' lots in the catalog's order. Each weight is a multiple of the species' increment. A species' lots together supply at least the live seed requested. Without `top_up`, they wouldn't with one increment less of any.
+- No row could be cut, to a weighable amount or to nothing, so that it costs less and still leaves its species enough live seed.
 - The bag holds no more of a lot than is in stock.
 - Every lot in it has a test that's current on the day of the sale, and the label's sell-by date is the last day on which all those tests are valid.
 - No species costs more than it would from any single lot with a current test and enough in stock, at the least weighable amount that's enough. A lot is passed over if that weight doesn't fit.
@@ -121,9 +122,9 @@ Proved, of every quote that the library returns:
 
 Proved, of a request with `top_up`, against the same request without it:
 
-- It gets a price or is refused just as that one is, and has the same species, live seeds and lots.
-- Each row is unchanged, or is heavier and costs less.
-- Each row has the cheapest weighable amount of its lot that's in stock and no lighter than before. Of two that cost the same, it has the lighter. But if the raised bag's net weight wouldn't fit, no row is raised.
+- It gets a price or is refused just as that one is, and has the same species and live seeds.
+- Each species is unchanged or costs less, and has only lots that it would have had anyway. Each row that's left is unchanged or costs less too.
+- No row would cost less at any weighable amount of its lot that's in stock and no lighter than before, or cost the same at a lighter one of those. The exception is a bag whose net weight wouldn't fit once its rows were raised, which may be left as it was.
 - The grams added and the money saved are exactly the differences in net weight and in price. Without `top_up`, both are 0.
 
 Proved, of the library's `sell`:
@@ -146,6 +147,7 @@ It's also proved that the check for a species or a lot that's listed twice compa
 The proofs stop at the values in a quote and a sale. Only tested:
 
 - **Which split is chosen:** the rank of short lots, the lot that finishes, the order of putting back, and that the cheapest plan wins. The proofs compare a split's cost only with single lots that have enough. A split that isn't tried can cost much less, if it reaches a large quantity break.
+- **Which cuts are made** after topping up: their order, that each is the cheapest and then the lightest, and that a bag too heavy to raise is always left as it was.
 - **The printed text.** On drawn mixes, every cell of the bill and the label, and the line on topping up, is compared with a slow model. The printed costs and fee are added up to the printed price, and the printed weights to the net weight. The columns' layout is checked on examples only.
 - **Which refusal is given** when several species have a problem, and its wording.
 - **Reading and writing JSON,** which names are refused, and which two read the same.

@@ -15,8 +15,11 @@ import ./src/prices
 import ./src/request { is_asked_for }
 import ./src/sales { is_lowered, is_within_stock }
 import ./src/stock { falls_short, has_enough, live_in }
-import ./src/top_up_rules { are_cheapest, has_nothing_to_cut, is_cheapest, is_topped_up }
-import ./src/top_ups
+import ./src/top_up_rules {
+  are_cheapest, raised_and_cut, beats_heavier_rows, has_nothing_to_cut, is_cheapest, is_no_dearer,
+  is_topped_up, plain_bag_has_nothing_to_cut,
+}
+import ./src/top_ups { has_no_cheaper_cut, is_cheapest_from, weight_of }
 import ./src/units
 import ./src/within_stock { bag_is_within_stock }
 
@@ -313,8 +316,7 @@ fn Line.topped_up(self, species: Species, today: ProofOnly<Date>) -> Line {
   proved require are_enough(@offers, @cost.units, species, @live_seeds, today)
   claim never panics
   claim are_enough(result.offers, result.cost.units, species, @live_seeds, today)
-  claim is_cheapest(result, self, species)
-  claim result.cost <= @cost
+  claim is_cheapest(result, self, species) and is_no_dearer(result, self)
 
   raised = @offers.map(offer => top_ups.topped_up(offer, species.increment_grams))
   prove raised.sum(offer => offer.cost.units) <= @offers.sum(offer => offer.cost.units)
@@ -325,9 +327,38 @@ fn Line.topped_up(self, species: Species, today: ProofOnly<Date>) -> Line {
 }
 
 fn Line.cut_back(self, species: Species, today: ProofOnly<Date>) -> Line {
+  proved require @offers.size <= 1 << 32
+  proved require @offers.all(
+    offer => is_cheapest_from(offer.weight, offer, species.increment_grams)
+  )
+  proved require are_enough(@offers, @cost.units, species, @live_seeds, today)
+  claim never panics
+  claim are_enough(result.offers, result.cost.units, species, @live_seeds, today)
+  claim has_no_cheaper_cut(result.offers, species, @live_seeds)
+  claim is_no_dearer(result, self)
+  claim 0 < result.offers.size <= @offers.size and weight_of(result.offers) <= weight_of(@offers)
+
   kept = top_ups.cut_back(@offers, species, @live_seeds)
+  prove kept.sum(offer => offer.cost.units) <= @cost.units
   cost = Money.units(kept.sum(offer => offer.cost.units))
   Line { species: @species, live_seeds: @live_seeds, offers: kept, cost }
+}
+
+fn is_too_heavy(lines: [Line]) -> Bool {
+  proved require are_few_rows(lines)
+  claim never panics
+  claim result == (lines.sum(line => weight_of(line.offers)) > Int.max_value())
+
+  var milligrams = i128(0)
+  for index, line in lines {
+    invariant milligrams == lines[..index].sum(done => weight_of(done.offers))
+      and 0 <= milligrams <= index * (1 << 95)
+
+    proof sum_bounds(line.offers, offer => offer.weight.units, 0, Int.max_value())
+    milligrams += line.offers.sum(offer => i128(offer.weight.units))
+  }
+
+  milligrams > Int.max_value()
 }
 
 // Raises rows, and then cuts what that has made spare. A bag that raising would make too heavy for
@@ -337,18 +368,50 @@ fn Quote.topped_up(self, catalog: Catalog, today: ProofOnly<Date>) -> Quote {
   proved require @blending_fee == catalog.blending_fee and @grams_added == 0 and @money_saved == 0
   claim never panics
   claim is_topped_up(result, self, catalog)
+  claim result == self or has_nothing_to_cut(result.lines, catalog)
   claim result.lines.all(line => is_supplied(line, catalog, today))
   claim result.blending_fee == @blending_fee and result.label.square_meters == @label.square_meters
 
   raised = @lines.map(line => line.topped_up(catalog.species[line.species], today))
   prove are_cheapest(raised, @lines, catalog)
-  milligrams = raised.sum(line => line.offers.sum(offer => i128(offer.weight.units)))
-  if milligrams > Int.max_value() { return self }
+  prove every line in @lines { is_no_dearer(line, line) }
+  prove are_few_rows(raised)
+  if is_too_heavy(raised) { return self }
+
+  prove every line in raised {
+    catalog.species.has(line.species)
+      and line.offers.size <= 1 << 32
+      and line.offers.all(
+        offer => is_cheapest_from(
+          offer.weight,
+          offer,
+          catalog.species[line.species].increment_grams,
+        )
+      )
+      and are_enough(
+        line.offers,
+        line.cost.units,
+        catalog.species[line.species],
+        line.live_seeds,
+        today,
+      )
+  }
 
   lines = raised.map(line => line.cut_back(catalog.species[line.species], today))
+  prove every index, line in lines {
+    is_no_dearer(line, @lines[index])
+      and beats_heavier_rows(line, @lines[index], catalog.species[line.species])
+  } by {
+    raised_and_cut(line, raised[index], @lines[index], catalog.species[line.species])
+  }
+
+  prove lines.sum(line => weight_of(line.offers)) <= raised.sum(line => weight_of(line.offers))
   prove lines.sum(line => line.cost.units) <= @lines.sum(line => line.cost.units)
-  cheaper = Quote.of(lines, catalog.blending_fee, @label.square_meters)
-    else panic("cutting adds no weight and no cost")
+  prove are_few_rows(lines) and are_whole_lines(lines)
+
+  // So the `else` is never taken. If it panics, no proof is found that `quote` returns.
+  prove not is_bag_too_large(lines, catalog.blending_fee)
+  cheaper = Quote.of(lines, catalog.blending_fee, @label.square_meters) else return self
   Quote {
     ..cheaper,
     grams_added: cheaper.label.net_weight - @label.net_weight,
@@ -397,6 +460,7 @@ pub fn quote(catalog: Catalog, request: Request, today: Date) -> Quote fails Ref
   }
 
   plain = plain_quote(catalog, request, today)
+  proof plain_bag_has_nothing_to_cut(plain.lines, catalog, request, today)
   priced = if request.top_up { plain.topped_up(catalog, proof_only(today)) } else { plain }
   proof bag_is_within_stock(priced.lines, priced.label, catalog, request, today)
   priced

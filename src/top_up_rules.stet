@@ -2,8 +2,11 @@
 import time { Date }
 import ./catalog { Catalog, Species }
 import ./request { Request }
-import ../seedmix { Line, Quote, quote }
-import ./top_ups { has_no_cheaper_cut, is_cheapest_from, is_more_for_less }
+import ../seedmix { Line, Quote, is_best_mix, quote }
+import ./top_ups {
+  has_no_cheaper_cut, is_cheapest_from, is_more_for_less, is_same_or_cheaper,
+  just_enough_has_no_cut,
+}
 
 pub proof fn topping_up_only_saves(catalog: Catalog, request: Request, today: Date) {
   spec without = Request { ..request, top_up: false }
@@ -26,9 +29,37 @@ pub spec fn is_topped_up(raised: Quote, plain: Quote, catalog: Catalog) -> Bool 
   raised.grams_added.units == raised.label.net_weight.units - plain.label.net_weight.units
     and raised.money_saved.units == plain.price.units - raised.price.units
     and raised.lines.size == plain.lines.size
-    and (every index, line in raised.lines { is_raised(line, plain.lines[index]) })
-    and (are_cheapest(raised.lines, plain.lines, catalog)
+    and (every index, line in raised.lines { is_no_dearer(line, plain.lines[index]) })
+    and (beat_heavier_rows(raised.lines, plain.lines, catalog)
       or (raised == plain and is_too_heavy_to_raise(plain.lines, catalog)))
+}
+
+// Whether the line is unchanged or costs less, and each of its rows is one of the plain line's, or
+// another amount of that lot for less money.
+pub spec fn is_no_dearer(line: Line, plain: Line) -> Bool {
+  line.species == plain.species
+    and line.live_seeds == plain.live_seeds
+    and (line == plain or line.cost < plain.cost)
+    and every offer in line.offers {
+      any before in plain.offers { is_same_or_cheaper(offer, before) }
+    }
+}
+
+// Whether no row would cost less at any weight from the plain line's up, or the same and be
+// lighter.
+pub spec fn beats_heavier_rows(line: Line, plain: Line, species: Species) -> Bool {
+  every offer in line.offers {
+    any before in plain.offers {
+      before.lot == offer.lot and is_cheapest_from(before.weight, offer, species.increment_grams)
+    }
+  }
+}
+
+pub spec fn beat_heavier_rows(lines: [Line], plain: [Line], catalog: Catalog) -> Bool {
+  lines.size == plain.size and every index, line in lines {
+    catalog.species.get(line.species) is some(species)
+      and beats_heavier_rows(line, plain[index], species)
+  }
 }
 
 // Whether the line has the plain one's lots, and each is unchanged or is more seed for less money.
@@ -52,7 +83,7 @@ pub spec fn are_cheapest(lines: [Line], plain: [Line], catalog: Catalog) -> Bool
   }
 }
 
-// Whether the net weight wouldn't fit in 64 bits, with every row topped up.
+// Whether the net weight wouldn't fit in 64 bits, with every row raised.
 spec fn is_too_heavy_to_raise(plain: [Line], catalog: Catalog) -> Bool {
   any lines: List<Line> {
     are_cheapest(lines, plain, catalog)
@@ -66,4 +97,30 @@ pub spec fn has_nothing_to_cut(lines: [Line], catalog: Catalog) -> Bool {
     catalog.species.get(line.species) is some(species)
       and has_no_cheaper_cut(line.offers, species, line.live_seeds)
   }
+}
+
+pub proof fn plain_bag_has_nothing_to_cut(
+  lines: [Line],
+  catalog: Catalog,
+  request: Request,
+  today: Date,
+) {
+  require is_best_mix(lines, catalog, request, today)
+  claim has_nothing_to_cut(lines, catalog)
+
+  prove every line in lines {
+    catalog.species.get(line.species) is some(species)
+      and has_no_cheaper_cut(line.offers, species, line.live_seeds)
+  } by {
+    if catalog.species.get(line.species) is some(species) {
+      just_enough_has_no_cut(line.offers, species, line.live_seeds)
+    }
+  }
+}
+
+pub proof fn raised_and_cut(line: Line, raised: Line, plain: Line, species: Species) {
+  require is_cheapest(raised, plain, species),
+    is_no_dearer(raised, plain),
+    is_no_dearer(line, raised)
+  claim is_no_dearer(line, plain) and beats_heavier_rows(line, plain, species)
 }

@@ -1,7 +1,7 @@
 // Raises the weight of a lot to one of its quantity breaks, where more seed costs less, and then
 // cuts the seed that the species no longer needs.
 import ./catalog { Lot, Species }
-import ./offers { Offer }
+import ./offers { Offer, are_in_order, are_just_enough }
 import ./prices { cents_at, cents_for }
 import ./stock { is_in_stock, live_in }
 import ./units { Grams, SeedCount, Stock, Weight }
@@ -41,6 +41,22 @@ pub spec fn is_cheapest_from(least: Weight, offer: Offer, increment: Weight) -> 
 // What this much of the lot costs. None of it costs nothing.
 spec fn cents_of(lot: Lot, amount: Stock) -> Int {
   if amount > 0 { cents_for(lot.price, amount) } else { 0 }
+}
+
+// Whether the offer is unchanged, or is less of the same lot for less money.
+pub spec fn is_same_or_less(left: Offer, offer: Offer) -> Bool {
+  is_same_or_cheaper(left, offer) and left.weight <= offer.weight
+}
+
+// Whether no cut that gives up at most the `spare` live weight would cost less than the offer.
+spec fn is_cheapest_within(spare: Int, offer: Offer, increment: Weight) -> Bool {
+  every amount: Stock {
+    if amount < offer.weight
+        and amount.units % increment.units == 0
+        and live_in(offer.lot, offer.weight.units - amount.units) <= spare {
+      cents_of(offer.lot, amount) >= offer.cost.units
+    }
+  }
 }
 
 // Whether no offer could be cut to a weighable amount, or to nothing, so that it costs less and the
@@ -144,16 +160,69 @@ fn cut(offer: Offer, increment: Weight, spare: i128) -> Offer? {
   // The offer has been topped up, so only a lighter amount can be cheaper.
   proved require is_cheapest_from(offer.weight, offer, increment)
 
+  claim if result is some(left) {
+    is_charged(left, increment)
+      and is_same_or_less(left, offer)
+      and live_in(offer.lot, offer.weight.units - left.weight.units) <= spare
+      and is_cheapest_within(
+        spare - live_in(offer.lot, offer.weight.units - left.weight.units),
+        left,
+        increment,
+      )
+  }
+
+  claim if result is none {
+    offer.cost > 0 and live_in(offer.lot, offer.weight.units) <= spare
+  }
+
   if offer.cost == 0 { return offer }
   least = try Weight.of(least_left(offer.weight, offer.lot.live_part(), increment, spare))
+  prove every amount: Stock {
+    if amount.units % increment.units == 0
+        and live_in(offer.lot, offer.weight.units - amount.units) <= spare {
+      amount >= least
+    }
+  }
+
   if least == offer.weight { offer } else { cheapest_from(least, offer, increment) }
 }
 
 // Cuts each of a species' topped-up offers in turn, from the last to the first.
 pub fn cut_back(offers: [Offer], species: Species, seeds: SeedCount) -> List<Offer> {
+  proved require offers.size <= 1 << 32 and are_in_order(offers, species)
+  proved require supplies(live_of(offers), species.seeds_per_gram, seeds)
+  proved require every offer in offers {
+    offer.lot.live_part() > 0
+      and is_charged(offer, species.increment_grams)
+      and is_cheapest_from(offer.weight, offer, species.increment_grams)
+  }
+
+  claim never panics
+  claim supplies(live_of(result), species.seeds_per_gram, seeds)
+  claim has_no_cheaper_cut(result, species, seeds)
+  claim result == offers or cost_of(result) < cost_of(offers)
+  claim result.size <= offers.size and weight_of(result) <= weight_of(offers)
+  claim are_in_order(result, species)
+  claim every left in result {
+    is_charged(left, species.increment_grams)
+      and any offer in offers { is_same_or_less(left, offer) }
+  }
+
   wanted = live_weight_of(seeds, species.seeds_per_gram)
+  proof sum_bounds(offers, offer => live_in(offer.lot, offer.weight.units), 0, 1 << 90)
   var spare = offers.sum(offer => offer.live_weight()) - wanted, kept = List<Offer>()
-  for offer in reverse offers {
+  for index, offer in reverse offers {
+    invariant 0 <= spare <= 1 << 122 and kept.size <= offers.size - index
+    invariant spare == live_of(offers[..index]) + live_of(kept) - wanted
+    invariant kept.reversed() == offers[index..] or cost_of(kept) < cost_of(offers[index..])
+    invariant weight_of(kept) <= weight_of(offers[index..])
+    invariant are_in_order(kept.reversed(), species)
+    invariant every left in kept {
+      is_charged(left, species.increment_grams)
+        and is_cheapest_within(spare, left, species.increment_grams)
+        and any done in index..offers.size { is_same_or_less(left, offers[done]) }
+    }
+
     lighter = cut(offer, species.increment_grams, spare)
     spare -= offer.live_weight()
     if take lighter is some(left) {
@@ -164,4 +233,17 @@ pub fn cut_back(offers: [Offer], species: Species, seeds: SeedCount) -> List<Off
 
   kept.reverse()
   kept
+}
+
+pub spec fn live_of(offers: [Offer]) -> Int {
+  offers.sum(offer => live_in(offer.lot, offer.weight.units))
+}
+
+pub spec fn cost_of(offers: [Offer]) -> Int { offers.sum(offer => offer.cost.units) }
+pub spec fn weight_of(offers: [Offer]) -> Int { offers.sum(offer => offer.weight.units) }
+
+pub proof fn just_enough_has_no_cut(offers: [Offer], species: Species, seeds: Int) {
+  require are_just_enough(offers, species, seeds)
+  require offers.all(offer => offer.weight.units % species.increment_grams.units == 0)
+  claim has_no_cheaper_cut(offers, species, seeds)
 }

@@ -56,6 +56,11 @@ pub fn least_left(weight: Weight, part: LivePart, increment: Weight, spare: i128
   claim result <= weight and result.units % increment.units == 0
   claim (weight.units - result.units) * part <= spare
   claim result == 0 or spare - (weight.units - result.units) * part < increment.units * part
+  claim every other: Stock {
+    if other.units % increment.units == 0 and (weight.units - other.units) * part <= spare {
+      result <= other
+    }
+  }
 
   steps = min(spare / (i128(increment.units) * part), weight.units / increment.units)
   weight - Grams.units(Int(steps) * increment.units)
