@@ -338,3 +338,67 @@ test "two topped-up sales at once act as if one came after the other" with scena
     scenarios.check_concurrent(sell_command, sell_command)
   })
 }
+
+// A lot of pure seed, as JSON.
+fn lot_json(id: Str, grams: Int, per_kg: Int = 100, valid_through: Str = "2027-07-01") -> Text {
+  dates = "\"tested_on\": \"2026-11-01\", \"valid_through\": \"{valid_through}\""
+  analysis = "\"analysis\": \{\"purity\": 100, \"germination\": 100, {dates}}"
+  "\{\"id\": \"{id}\", \"stock_grams\": {grams}, {analysis}, \"price\": \{\"per_kg\": {per_kg}}}"
+}
+
+// Rye takes a gram to the square meter, in steps of 10 g.
+fn rye_json(lots: [Text]) -> Text {
+  rye = "\{\"seeds_per_gram\": 100, \"increment_grams\": 10, \"lots\": [{lots.join(", ")}]}"
+  "\{\"blending_fee\": 0, \"species\": \{\"Rye\": {rye}}}"
+}
+
+fn with_rye(catalog: Str, square_meters: Int, scene: fn()) {
+  with_tool(() => {
+    write_file("catalog", catalog)
+    mix = `"seeds_per_square_meter": 100, "mix": {"Rye": 100}`
+    write_file("request", "\{\"square_meters\": {square_meters}, {mix}}")
+    scene()
+  })
+}
+
+test "a lot that's listed again in another case, or with another hyphen, is refused by name"
+    with scenarios {
+  (again, shown) = each(
+    ("lb-26", "lb-26"),
+    ("LB\u{2010}26", "\"LB\u{2010}26\""),
+    ("LB\u{2011}26", "\"LB\u{2011}26\""),
+    ("LB\u{2013}26", "\"LB\u{2013}26\""),
+  )
+
+  catalog = rye_json([lot_json("LB-26", 300), lot_json(again, 300)])
+  with_rye(catalog, 600, () => {
+    expect run_command(sell_command)
+      == failure(2, "catalog: species.Rye: a lot is listed twice, as LB-26 and {shown}")
+    expect saved_catalog() == catalog
+  })
+}
+
+test "a lot without the hyphen is another lot" with scenarios {
+  with_rye(rye_json([lot_json("LB-26", 300), lot_json("LB26", 300)]), 600, () => {
+    expect run_command(sell_command).stdout.contains(" 60.00\n\n")
+    expect is_saved(rye_json([lot_json("LB-26", 0), lot_json("LB26", 0)]))
+  })
+}
+
+test "a species that's listed twice is refused by name" with scenarios {
+  again = each("little bluestem", "Little bluestem ")
+  further = "\"{again}\": " + `{"seeds_per_gram": 1, "increment_grams": 1, "lots": []}, `
+  with_tool(() => {
+    write_file("catalog", catalog_json.replace(`"Butterfly`, further + `"Butterfly`))
+    expect run_command(quote_command)
+      == failure(2, "catalog: a species is listed twice, as \"Little bluestem\" and \"{again}\"")
+  })
+}
+
+test "a request still has to match a species exactly" with scenarios {
+  with_tool(() => {
+    name = each("black-eyed susan", "Black\u{2011}eyed Susan")
+    write_file("request", request_json.replace("Black-eyed Susan", name))
+    expect run_command(quote_command) == failure(1, "\"{name}\" isn't in the catalog")
+  })
+}
