@@ -97,19 +97,41 @@ fn some_of(chars: [Char], least: Int) -> Text {
   List.filled_by(least + Sim.below(3), _ => "{chars[Sim.below(chars.size)]}").join("")
 }
 
-// Returns the name as JSON, in one of the ways to type it that a reader can't tell apart.
+const dashes = "-\u{2010}\u{2011}\u{2012}\u{2013}\u{2014}\u{2015}\u{2212}"
+
+// Returns the name in one of the ways to type it that a reader would take for the same.
 fn retyped(name: Str) -> Text {
   var typed = some_of(spaces, 0)
   for char in sim.one_of([unicode.nfc(name), unicode.nfd(name)]).chars {
     typed.add(some_of(invisibles, 0))
-    typed.add(if char == ' ' { some_of(spaces, 1) } else { "{char}" })
+    typed.add(match char {
+      ' ' => some_of(spaces, 1)
+      '-' => "{sim.one_of(dashes.char_list())}"
+      else => sim.one_of([unicode.lower("{char}"), unicode.upper("{char}")])
+    })
   }
 
-  json.quote(typed + some_of(spaces, 0))
+  typed + some_of(spaces, 0)
 }
 
 test "two lots or species are taken for one just when their names read the same" (is_same: Bool) {
-  var names: List<Text> = ["Blé 26", "Ble 26", "blé 26", "Blé26", "Blé 2 6", "Blé 2⁶", "보리 26"]
+  var names: List<Text> = [
+    "Blé 26",
+    "Ble 26",
+    "Blé26",
+    "Blé 2 6",
+    "Blé 2⁶",
+    "보리 26",
+    "Blé-26",
+    "Blé--26",
+    "Blé - 26",
+    "Blé_26",
+    "Straße 26",
+    "Σίκαλις-26",
+    "Рожь-26",
+    "\u{412}lé 26",  // That's a Cyrillic letter, which looks like B.
+  ]
+
   first = names.remove(Sim.below(names.size))
   second = if is_same { first } else { names[Sim.below(names.size)] }
   (one, other, reason) = sim.one_of([
@@ -117,13 +139,24 @@ test "two lots or species are taken for one just when their names read the same"
     (`"Little bluestem"`, `"Butterfly milkweed"`, "a species is listed twice"),
   ])
 
-  edited = example.replace(one, retyped(first)).replace(other, retyped(second))
+  edited =
+    example.replace(one, json.quote(retyped(first))).replace(other, json.quote(retyped(second)))
   _ = json.decode_strict<Catalog>(edited) catch e {
     expect is_same and "{e}".ends_with(reason)
     return
   }
 
   expect not is_same
+}
+
+const cased: List<Char> = chars_where(char => unicode.lower_char(char) != char)
+
+test "no capital of any alphabet, and no dash, hides a repeat" {
+  for char in cased {
+    expect not are_distinct([Name("{char}1"), Name(unicode.lower("{char}1"))])
+  }
+
+  for dash in dashes.chars { expect not are_distinct([Name("a-1"), Name("a{dash}1")]) }
 }
 
 test "a lot that's listed twice is found wherever it is" {

@@ -1,10 +1,12 @@
 // These tests run the real main on a simulated machine.
+import sim
 import tasks
+import unicode
 import server/scenarios {
   CommandResult, main_host, read_file, run_command, start_command, write_file,
 }
 import ../orders { MixSize, draw_order }
-import ../samples { example_with }
+import ../samples { example_with, lot_of, species_of }
 
 const catalog_json: Str = embed "../../example/catalog.json"
 const request_json: Str = embed "../../example/request.json"
@@ -400,5 +402,32 @@ test "a request still has to match a species exactly" with scenarios {
     name = each("black-eyed susan", "Black\u{2011}eyed Susan")
     write_file("request", request_json.replace("Black-eyed Susan", name))
     expect run_command(quote_command) == failure(1, "\"{name}\" isn't in the catalog")
+  })
+}
+
+test "wherever a lot or a species is repeated, the refusal has both spellings" (
+  size: MixSize,
+  is_lot: Bool,
+) with scenarios {
+  order = draw_order(size)
+  plant = sim.one_of(order.plants)
+  name: Text = if is_lot { "L-{Sim.below(plant.sacks.size)}" } else { plant.name }
+  again = sim.one_of([unicode.lower(name), " {name}"])
+
+  // The repeat takes the place of a name that's set aside for it.
+  var catalog = order.catalog()
+  if is_lot {
+    catalog.species[plant.name].lots.insert(Sim.below(plant.sacks.size + 1), lot_of("Spare", 1))
+  } else {
+    catalog.species["Spare"] = species_of([])
+  }
+
+  with_tool(() => {
+    write_file("catalog", json.encode(catalog).replace("Spare", again))
+    write_file("request", json.encode(order.request()))
+    outcome = run_command(sim.one_of<Str>([quote_command, sell_command]))
+    expect (outcome.exit_code, outcome.stdout) == (2, "")
+    spellings = outcome.stderr.cut_text("is listed twice, as ").1?.replace("\"", "")
+    expect spellings == "{name} and {again}\n" or spellings == "{again} and {name}\n"
   })
 }
