@@ -12,7 +12,7 @@ None.
 6. I pay for each lot in the bag, with every quantity break that its own weight reaches, and one blending fee. Nothing else.
 7. If current lots hold enough sellable seed of every species that I ask for, I get a price, unless the order is too large for 64 bits.
 8. The costs and the fee on my bill add up to its price, and my label describes my meadow and my bag.
-9. No bag holds more of a lot than is in stock.
+9. No bag holds more of a lot than is in stock. A catalog that lists a lot or a species twice is refused, so that the same stock can't be sold under two spellings.
 10. After a sale, each stocked lot's remainder plus its weight on the label is exactly what it had. Every other value in the catalog is kept, and so is the order of species and lots.
 11. A quote changes nothing, and nor does a sale that's refused or can't be saved, apart from a disk that fails at the very end, as below. A sale is saved before it's printed, and simultaneous sales act as if one came after the other.
 12. A topped-up species has at least the live seed that I asked for, only from lots that it would have had anyway. It's unchanged or costs less, and no row could be cut to cost less and still leave enough.
@@ -40,7 +40,7 @@ None.
 - The blending fee is charged on every bag, even one of a single species.
 - Species are matched by their exact names, and are printed in the request's order.
 - A catalog is refused if it lists a species twice, or a lot twice in one species, if a quantity break raises the price or contradicts another, if a test expires before its date, or if a name is blank or has control characters.
-- Those checks go by how a name reads. They ignore invisible characters, stray spaces and how an accent was typed, so "LB-26 " repeats "LB-26". Case counts, and so does the alphabet of a letter that looks like another's.
+- Those checks go by how a name reads. They ignore invisible characters, stray spaces and how an accent was typed, so "LB-26 " repeats "LB-26". Case is ignored by Unicode's default rules, so "ß" repeats "SS", and Turkish "İ" and "ı" both differ from "i".
 - The label's percentages are rounded so that they add up to 100.00, and each is less than 0.01% from exact. So two equal weights can differ by 0.01%, and a trace can show as 0.00%.
 - There's no upper limit on an order, except that its seeds, milligrams and cents have to fit in 64 bits. One that doesn't is refused as too large, and seeds that don't fit are refused in that way whatever the stock. A dearer lot isn't chosen to make the net weight fit.
 - If several species can't be supplied, the refusal is about the first of them in the request.

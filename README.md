@@ -64,6 +64,8 @@ The command exits with 1 if the mix is refused, and 2 for a wrong argument or fi
 
 Start from [example/catalog.json](example/catalog.json) and [example/request.json](example/request.json). Every field but `breaks`, `stock_grams` and `top_up` is required, and an unknown one is refused.
 
+A catalog is refused if it lists a species twice, or a lot twice in one species, and the command's message names it. That check ignores case, stray spaces and invisible characters, and counts the dashes U+2010 to U+2015 and the minus sign U+2212 as "-". Look-alike letters of different alphabets still differ, so it won't notice a Cyrillic "В" in place of a Latin "B". A request has to match a species' name exactly, and names print as they were typed.
+
 | Field | Meaning | Decimal places |
 |-|-|-|
 | `square_meters` | The meadow's area | 2 |

@@ -16,24 +16,32 @@ fn is_printable(text: Str) -> Bool {
 // Unicode counts this as a symbol, but it prints as a space.
 const braille_blank = '\u{2800}'
 
-// Returns what a person reads in a name. That leaves out invisible characters, stray spaces, and
-// whether an accented letter was typed as one character or two.
+// Returns what a person reads in a name. That leaves out invisible characters, stray spaces and the
+// kind of a dash.
 fn as_read(name: Str) -> Text {
   var visible = ""
   for char in name.chars {
     if unicode.is_default_ignorable(char) { continue }
-    visible.push_char(if char == braille_blank { ' ' } else { char })
+    visible.push_char(match char {
+      catalog.braille_blank => ' '
+      '\u{2010}'..='\u{2015}' | '\u{2212}' => '-'
+      else => char
+    })
   }
 
-  unicode.nfc(unicode.words(visible).join(" "))
+  unicode.words(visible).join(" ")
 }
+
+// Two names with the same key are repeats: they read the same, apart from case and whether an
+// accented letter was typed as one character or two.
+internal fn repeat_key(name: Str) -> Text { unicode.name_key(as_read(name)) }
 
 fn are_distinct(names: [Name]) -> Bool {
   claim result == every later in 0..names.size {
-    every earlier in 0..later { as_read(names[earlier]) != as_read(names[later]) }
+    every earlier in 0..later { repeat_key(names[earlier]) != repeat_key(names[later]) }
   }
 
-  Set.of(names.map(name => as_read(name))).size == names.size
+  Set.of(names.map(name => repeat_key(name))).size == names.size
 }
 
 // If a species were listed twice, a request would see only some of its lots.

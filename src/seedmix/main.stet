@@ -9,6 +9,7 @@ import seedmix { Catalog, Quote, Refusal, Request }
 import system
 import time { Date }
 import zone
+import ./repeats
 
 // Prices a meadow seed mix, and prints its bill and its bag label.
 data Options {
@@ -28,7 +29,13 @@ type NotSaved { message: LogLine }
 fn decode<T: Json + Owned>(file: cli.File, contents: [u8]) -> T {
   json.decode_strict<T>(contents) catch e {
     // By default the error hides the names in its path, but a species' name isn't private.
-    fail InvalidInput { message: "{file}: {e.with_logged_path("{e.path}")}" }
+    message: LogLine = "{file}: {e.with_logged_path("{e.path}")}"
+    if e.reason.unquoted().ends_with("is listed twice")
+        and repeats.find(contents) is some((first, second)) {
+      fail InvalidInput { message: "{message}, as {first} and {second}" }
+    }
+
+    fail InvalidInput { message }
   }
 }
 

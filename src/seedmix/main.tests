@@ -101,7 +101,7 @@ test "a mistake in a file is traced to its species, even if the file is one line
   with_tool(() => {
     write_file("twice", catalog_json.replace("\n", "").replace("BS-24", "BS-26"))
     expect run_command("twice request")
-      == failure(2, `twice: "species.Black-eyed Susan": a lot is listed twice`)
+      == failure(2, `twice: "species.Black-eyed Susan": a lot is listed twice, as BS-26 and BS-26`)
 
     write_file("none", request_json.replace("35", "0"))
     expect run_command("catalog none")
@@ -375,7 +375,7 @@ test "a lot that's listed again in another case, or with another hyphen, is refu
   catalog = rye_json([lot_json("LB-26", 300), lot_json(again, 300)])
   with_rye(catalog, 600, () => {
     expect run_command(sell_command)
-      == failure(2, "catalog: species.Rye: a lot is listed twice, as LB-26 and {shown}")
+      == failure(2, "catalog: \"species.Rye\": a lot is listed twice, as LB-26 and {shown}")
     expect saved_catalog() == catalog
   })
 }
@@ -394,6 +394,14 @@ test "a species that's listed twice is refused by name" with scenarios {
     write_file("catalog", catalog_json.replace(`"Butterfly`, further + `"Butterfly`))
     expect run_command(quote_command)
       == failure(2, "catalog: a species is listed twice, as \"Little bluestem\" and \"{again}\"")
+  })
+}
+
+test "a repeat is named even if there's another mistake after it" with scenarios {
+  mistake = each(`7,`, `"BM-26", "id": "x",`, `"BM-26"}, {"id": "bm-26",`)
+  with_tool(() => {
+    write_file("catalog", catalog_json.replace("LB-25", "lb-26").replace(`"BM-26",`, mistake))
+    expect run_command(quote_command).stderr.ends_with("listed twice, as lb-26 and LB-26\n")
   })
 }
 
