@@ -439,3 +439,17 @@ test "wherever a lot or a species is repeated, the refusal has both spellings" (
     expect spellings == "{name} and {again}\n" or spellings == "{again} and {name}\n"
   })
 }
+
+const one_lot: Text = rye_json([lot_json("A", 1000)])
+
+test "Ctrl-C just after the save doesn't hide the sale" with scenarios {
+  with_rye(one_lot, 100, () => {
+    scenarios.set_disk_fault(:slow(1s))
+    sale = start_command(sell_command)
+    scenarios.wait_for(1m, () => saved_catalog() != one_lot)
+    sale.signal(:int)
+    _ = sale.wait_for_exit(1m)
+    expect is_saved(rye_json([lot_json("A", 900)]))
+    expect sale.stdout().ends_with("Sell by 2027-07-01\n") or sale.stderr().contains("recorded")
+  })
+}
