@@ -2,8 +2,9 @@
 import sim
 import tasks
 import unicode
+import unix { SignalKind }
 import server/scenarios {
-  CommandResult, main_host, read_file, run_command, start_command, write_file,
+  CommandResult, HostProcess, main_host, read_file, run_command, start_command, write_file,
 }
 import ../orders { MixSize, draw_order }
 import ../samples { example_with, lot_of, species_of }
@@ -451,5 +452,57 @@ test "Ctrl-C just after the save doesn't hide the sale" with scenarios {
     _ = sale.wait_for_exit(1m)
     expect is_saved(rye_json([lot_json("A", 900)]))
     expect sale.stdout().ends_with("Sell by 2027-07-01\n") or sale.stderr().contains("recorded")
+  })
+}
+
+// The sale is held up at that step for longer than a program is usually given to stop.
+test "wherever a signal comes, the catalog is untouched or the seller is told" with scenarios {
+  signal = each<SignalKind>(:int, :term, :hup)
+  operation = each(1..=40)
+  with_rye(one_lot, 100, () => {
+    quote = run_command(quote_command).stdout
+    sale = start_command(sell_command)
+    (exit_code, sent) = sim.pause_at_file_operation(
+      operation,
+      1h,
+      () => sale.wait_for_exit(1h),
+      _ => {
+        sale.signal(signal)
+        scenarios.wait(1m)
+      },
+    )
+
+    if operation == 40 { expect sent is none }  // So no step was left out.
+    expect exit_code == if sent is none { 0 } else { Int(signal.exit_code()) }
+    if saved_catalog() == one_lot {
+      expect sale.stdout() == "" and not sale.stderr().contains("recorded")
+    } else {
+      expect is_saved(rye_json([lot_json("A", 900)]))
+      expect sale.stdout() == quote or sale.stderr().contains("may have been recorded")
+    }
+  })
+}
+
+// Stops a sale in the middle of its turn, which lasts until it's killed.
+fn hold_the_turn() -> HostProcess {
+  scenarios.set_disk_fault(:slow(1s))
+  holder = start_command(sell_command)
+  scenarios.wait(100ms)
+  holder.signal(:stop)
+  scenarios.set_disk_fault(:ok)
+  holder
+}
+
+test "a sale that's waiting for its turn stops at a signal, and changes nothing" with scenarios {
+  signal = each<SignalKind>(:int, :term, :hup)
+  with_rye(one_lot, 100, () => {
+    holder = hold_the_turn()
+    sale = start_command(sell_command)
+    expect sale.wait_for_exit(each(1s, 1m)) is none
+    sale.signal(signal)
+    expect sale.wait_for_exit(100ms) == Int(signal.exit_code())
+    expect sale.stdout() == "" and not sale.stderr().contains("recorded")
+    holder.signal(:kill)
+    expect saved_catalog() == one_lot
   })
 }
