@@ -17,6 +17,7 @@ None.
 11. A quote changes nothing, and nor does a sale that's refused or can't be saved, apart from a disk that fails at the very end, as below. A sale is saved before it's printed, and simultaneous sales act as if one came after the other.
 12. A topped-up species has at least the live seed that I asked for, only from lots that it would have had anyway. It's unchanged or costs less, and no row could be cut to cost less and still leave enough.
 13. The grams added and the money saved are exactly the differences from the same request without `top_up`, in net weight and in price.
+14. One Ctrl-C, SIGTERM or hang-up never leaves the stock lowered without my being told. A sale that's waiting for its turn stops promptly.
 
 ## Other rules
 - Without `top_up`, a weight isn't raised to reach a quantity break. So a bag just under a break can cost more than a slightly larger one: the example mix costs 112.00 for 528 m², and 104.84 for 533 m².
@@ -34,6 +35,7 @@ None.
 - A plan whose cost doesn't fit in 64 bits is passed over, as a lot is.
 - Every sale rewrites the catalog, even if no lot in it has stock. Numbers get all their decimal places, and a lot without breaks gets `"breaks": []`.
 - If the disk fails after the new catalog has taken the old one's place, the sale isn't undone, since another may have followed it. No quote is printed, the exit is 3, and the message says that the sale may have been recorded.
+- After a signal, a saved sale gives up on its quote if that isn't read within about 7 s. It waits for as long as it takes for its message to be read, and for the disk.
 - A sale that's refused or has bad input exits with 1 or 2, even if the catalog couldn't have been saved.
 - A `stock_grams` of null is refused, and isn't taken for a lot that never runs out.
 - A lot whose test is dated after the day of the sale isn't chosen, nor is one with no live seed.

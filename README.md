@@ -60,6 +60,8 @@ A quote changes nothing. With `--sell`, the command first saves the catalog with
 
 The command exits with 1 if the mix is refused, and 2 for a wrong argument or file. It exits with 3 if a sale couldn't be saved or output was lost, and the message then says whether the sale was recorded. If the disk fails at the very end of the save, it says that the sale may have been, so check the stock before you sell again.
 
+Ctrl-C, SIGTERM or a hang-up stops a sale that's waiting for its turn, or isn't saved yet, and leaves the catalog untouched. A sale that has been saved first prints its quote, or a message that it was recorded. Either way, the command then ends by that signal. After a forced kill, a second Ctrl-C or a power cut, a sale may have been recorded without a word, so check the stock before you sell again. Do that too if you closed the terminal that it was printing to.
+
 ## The inputs
 
 Start from [example/catalog.json](example/catalog.json) and [example/request.json](example/request.json). Every field but `breaks`, `stock_grams` and `top_up` is required, and an unknown one is refused.
@@ -153,7 +155,7 @@ The proofs stop at the values in a quote and a sale. Only tested:
 - **The printed text.** On drawn mixes, every cell of the bill and the label, and the line on topping up, is compared with a slow model. The printed costs and fee are added up to the printed price, and the printed weights to the net weight. The columns' layout is checked on examples only.
 - **Which refusal is given** when several species have a problem, and its wording.
 - **Reading and writing JSON,** which names are refused, and which two read the same.
-- **The command,** including how it finds today's date, and that it doesn't panic. `--sell` is tried with sales at the same time, and with a kill, a power cut and a failing disk at each step of the save.
+- **The command,** including how it finds today's date, and that it doesn't panic. `--sell` is tried with sales at the same time, and with a kill, a power cut, a failing disk and each of the three signals at each step of the save.
 
 Whole quotes, sales and refusals are also compared with that model, which shares no code with the library or its claims. The drawn mixes have 1 to 120 species, up to 11 lots of each, with and without stock and `top_up`, and up to 4 breaks to a lot, and use every decimal place that the inputs allow. Scripts price and sell the largest mix, of 10,000 species, with and without `top_up`. They price a species with very many lots or breaks, top up the latter, and price one with 1,000 short lots within a second. Another adds the library to a new project, and runs the example above there.
 

@@ -6,6 +6,7 @@ import cli
 import io
 import json { Json }
 import seedmix { Catalog, Quote, Refusal, Request }
+import sockets
 import system
 import time { Date }
 import zone
@@ -71,26 +72,59 @@ fn record_sale(file: cli.File, request: Request, today: Date) -> Quote {
   sold else panic("an update that succeeds has called its closure")
 }
 
-// It's false if the file can't be read.
+// It's false if the file can't be read. It reads even after a signal.
 fn still_holds(file: cli.File, bytes: [u8]) -> Bool {
-  (io.read(file.path()) == bytes) catch _ { false }
+  as_cleanup(() => io.read(file.path()) == bytes) catch _ { false }
 }
 
-fn quote_for(options: Options) -> Quote {
+// Says what became of a sale. It waits for a slow reader, where the log would give up after a
+// signal.
+fn tell(message: LogLine) { io.print_error("seedmix: {message}") }
+
+// Records the sale and says how that went, and returns the exit code.
+fn sell(file: cli.File, request: Request, today: Date) -> u8 {
+  quote = record_sale(file, request, today) catch NotSaved(unsaved) {
+    tell(unsaved.message)
+    return 3
+  }
+
+  as_cleanup(() => print(text_of(quote), is_sold: true))
+}
+
+// A signal cancels the sale's waits, but ends the program only once the outcome has been told.
+// There's no time limit on that, or a slow disk could let a sale be saved and not reported.
+fn sell_despite_signals(file: cli.File, request: Request, today: Date) -> u8 {
+  (exit_code, received) =
+    sockets.until_signal([:int, :term, :hup], forever, () => sell(file, request, today))
+  if received is some(signal) and signal != :pipe {
+    // Ctrl-C also ends a program that the quote is piped to.
+    if exit_code == 0 { tell("interrupted, but the sale was recorded") }
+    Signals.exit_with_signal(signal)
+  }
+
+  exit_code
+}
+
+// Returns the exit code.
+fn run(options: Options) -> u8 {
   today = options.date else local_date()
   catalog = load<Catalog>(options.catalog)
   request = load<Request>(options.request)
 
   // A sale is quoted first too, so that it's refused in the same way where nothing can be saved.
   quote = seedmix.quote(catalog, request, today)
-  if options.sell { record_sale(options.catalog, request, today) } else { quote }
+  if not options.sell { return print(text_of(quote)) }
+  sell_despite_signals(options.catalog, request, today)
 }
+
+fn text_of(quote: Quote) -> Text { "{quote.bill()}\n{quote.label.text()}" }
 
 // Returns the exit code.
 fn print(text: Str, is_sold: Bool = false) -> u8 {
   io.write_stdout(text) catch e {
     if is_sold {
-      return io.report(3, "seedmix: the sale was recorded, but output was lost: {e}")
+      tell("the sale was recorded, but output was lost: {e}")
+      return 3
     }
 
     return io.report(3, "seedmix: output was lost: {e}")
@@ -105,13 +139,10 @@ fn main() -> u8 {
     return print(e.help.map(line => "{line}\n").join(""))
   }
 
-  quote = quote_for(options) catch e {
-    return match e {
+  run(options) catch e {
+    match e {
       Refusal(refusal) => io.report(1, "seedmix: {refusal}")
       InvalidInput(invalid) => io.report(2, "seedmix: {invalid.message}")
-      NotSaved(unsaved) => io.report(3, "seedmix: {unsaved.message}")
     }
   }
-
-  print("{quote.bill()}\n{quote.label.text()}", is_sold: options.sell)
 }

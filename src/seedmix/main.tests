@@ -478,7 +478,7 @@ test "wherever a signal comes, the catalog is untouched or the seller is told" w
       expect sale.stdout() == "" and not sale.stderr().contains("recorded")
     } else {
       expect is_saved(rye_json([lot_json("A", 900)]))
-      expect sale.stdout() == quote or sale.stderr().contains("may have been recorded")
+      expect sale.stdout() == quote or sale.stderr().contains("the sale was recorded")
     }
   })
 }
