@@ -506,3 +506,38 @@ test "a sale that's waiting for its turn stops at a signal, and changes nothing"
     expect saved_catalog() == one_lot
   })
 }
+
+// Sets the clock to this long before the 8th of January 2027 begins, five hours west of UTC.
+fn set_clock_before_midnight(left: Duration) {
+  midnight = time.parse("2027-01-08T00:00:00-05:00") else panic("that's a time")
+  scenarios.move_clock(midnight - left - Clock.now())
+}
+
+// Starts a sale in that time zone, and gives it its turn after `wait`.
+fn sell_after(wait: Duration, holder: HostProcess, options: Str = "") -> CommandResult {
+  sale = start_command("TZ=WEST5 catalog request --sell {options}")
+  scenarios.wait(wait)
+  holder.signal(:kill)
+  exit_code = sale.wait_for_exit(1m) else panic("the sale has its turn")
+  CommandResult { exit_code, stdout: sale.stdout(), stderr: sale.stderr() }
+}
+
+fn old_and_new(old_grams: Int, new_grams: Int) -> Text {
+  rye_json([
+    lot_json("Old", old_grams, 50, valid_through: "2027-01-07"),
+    lot_json("New", new_grams),
+  ])
+}
+
+test "a sale that waits past midnight is on the new day, unless --date is given" with scenarios {
+  (options, price, left) = each(
+    ("", "10.00", old_and_new(1000, 900)),
+    ("--date 2027-01-07", "5.00", old_and_new(900, 1000)),
+  )
+  with_rye(old_and_new(1000, 1000), 100, () => {
+    holder = hold_the_turn()
+    set_clock_before_midnight(5s)
+    expect sell_after(10s, holder, options).stdout.contains(" {price}\n\n")
+    expect is_saved(left)
+  })
+}
