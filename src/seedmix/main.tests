@@ -6,7 +6,7 @@ import unix { SignalKind }
 import server/scenarios {
   CommandResult, HostProcess, main_host, read_file, run_command, start_command, write_file,
 }
-import ../orders { MixSize, draw_order }
+import ../orders { MixSize, draw_order, in_days }
 import ../samples { example_with, lot_of, species_of }
 
 const catalog_json: Str = embed "../../example/catalog.json"
@@ -343,8 +343,14 @@ test "two topped-up sales at once act as if one came after the other" with scena
 }
 
 // A lot of pure seed, as JSON.
-fn lot_json(id: Str, grams: Int, per_kg: Int = 100, valid_through: Str = "2027-07-01") -> Text {
-  dates = "\"tested_on\": \"2026-11-01\", \"valid_through\": \"{valid_through}\""
+fn lot_json(
+  id: Str,
+  grams: Int,
+  per_kg: Int = 100,
+  tested_on: Str = "2026-11-01",
+  valid_through: Str = "2027-07-01",
+) -> Text {
+  dates = "\"tested_on\": \"{tested_on}\", \"valid_through\": \"{valid_through}\""
   analysis = "\"analysis\": \{\"purity\": 100, \"germination\": 100, {dates}}"
   "\{\"id\": \"{id}\", \"stock_grams\": {grams}, {analysis}, \"price\": \{\"per_kg\": {per_kg}}}"
 }
@@ -539,5 +545,30 @@ test "a sale that waits past midnight is on the new day, unless --date is given"
     set_clock_before_midnight(5s)
     expect sell_after(10s, holder, options).stdout.contains(" {price}\n\n")
     expect is_saved(left)
+  })
+}
+
+// Tests begin as well as expire during the wait, so a mix can be refused on either day alone.
+test "a sale that waits does what a quote does on the day of its turn" (has_date: Bool)
+    with scenarios {
+  lots = List.filled_by(1 + Sim.below(3), index => {
+    first = Sim.below(3) - 1
+    lot_json(
+      "L-{index}",
+      sim.one_of([60, 1000]),
+      10 + Sim.below(90),
+      "{in_days(first)}",
+      "{in_days(first + Sim.below(2))}",
+    )
+  })
+
+  wait = Duration.from_seconds(1 + 2 * Sim.below(5))
+  day = in_days(if has_date or wait < 4s { 0 } else { 1 })
+  with_rye(one_lot, 100, () => {
+    holder = hold_the_turn()
+    write_file("catalog", rye_json(lots))
+    quoted = run_command("catalog request --date {day}")
+    set_clock_before_midnight(4s)
+    expect sell_after(wait, holder, if has_date { "--date {day}" } else { "" }) == quoted
   })
 }
