@@ -6,7 +6,7 @@ None.
 ## Rules that must always hold
 1. A species' lots together supply at least the live seed that I asked for.
 2. Each lot's weight is an amount that the scale can weigh, and no increment of any could be left out, unless its species was topped up.
-3. I'm never sent seed whose germination test has expired.
+3. I'm never sent seed whose germination test has expired. Without `--date`, that's judged on the day on which my sale gets its turn.
 4. No species costs more than the least weight that's enough would, from any single lot with a current test and enough stock. The one exception is a lot that would weigh more than 64 bits of milligrams hold, which is 9 billion tonnes, and is passed over.
 5. The ingredient weights on my label add up to the bag's net weight exactly.
 6. I pay for each lot in the bag, with every quantity break that its own weight reaches, and one blending fee. Nothing else.
@@ -36,6 +36,7 @@ None.
 - Every sale rewrites the catalog, even if no lot in it has stock. Numbers get all their decimal places, and a lot without breaks gets `"breaks": []`.
 - If the disk fails after the new catalog has taken the old one's place, the sale isn't undone, since another may have followed it. No quote is printed, the exit is 3, and the message says that the sale may have been recorded.
 - After a signal, a saved sale gives up on its quote if that isn't read within about 7 s. It waits for as long as it takes for its message to be read, and for the disk.
+- Without `--date`, a sale waits for its turn even if it would be refused today, since a lot's test may be current by then.
 - A sale that's refused or has bad input exits with 1 or 2, even if the catalog couldn't have been saved.
 - A `stock_grams` of null is refused, and isn't taken for a lot that never runs out.
 - A lot whose test is dated after the day of the sale isn't chosen, nor is one with no live seed.

@@ -54,7 +54,7 @@ That prints the bill, and then the bag label:
     Net weight                 453.900 g
     Sell by 2027-07-31
 
-`--date` is the day of the sale, which is today in the local time zone if it's left out.
+`--date` is the day of the sale, which is today in the local time zone if it's left out. For a sale that has to wait for others, that's the day on which it gets its turn.
 
 A quote changes nothing. With `--sell`, the command first saves the catalog with each lot's stock lowered by its weight on the label, and then prints the same quote. Emptied lots stay listed, and every other value is kept, in an indented layout. Sales that run at the same time on one machine take turns. An editor doesn't, so don't save the catalog from one that opened it before a sale.
 

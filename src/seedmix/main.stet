@@ -8,8 +8,9 @@ import json { Json }
 import seedmix { Catalog, Quote, Refusal, Request }
 import sockets
 import system
+import tasks
 import time { Date }
-import zone
+import zone { Zone }
 import ./repeats
 
 // Prices a meadow seed mix, and prints its bill and its bag label.
@@ -45,17 +46,34 @@ fn load<T: Json + Owned>(file: cli.File) -> T {
   decode<T>(file, contents)
 }
 
-fn local_date() -> Date {
-  here = zone.local(system.time_zone()) catch e { fail InvalidInput { message: "{e}" } }
-  here.to_local(Clock.now()).date
+// Where the day comes from. A sale may wait past midnight, so it keeps this and not a date.
+type Calendar = fixed(Date) | local(Zone)
+
+fn Calendar.new(date: Date?) -> Calendar {
+  if date is some(day) { return :fixed(day) }
+  :local(zone.local(system.time_zone()) catch e { fail InvalidInput { message: "{e}" } })
 }
 
+fn Calendar.today(self) -> Date {
+  match self {
+    :fixed(day) => day
+    :local(here) => here.to_local(Clock.now()).date
+  }
+}
+
+// `catalog` is what `file` held when the command started.
+data Order { calendar: Calendar, file: cli.File, catalog: Catalog, request: Request }
+
+fn Order.quote(self) -> Quote { seedmix.quote(@catalog, @request, @calendar.today()) }
+
 // Other sales wait from when this reads the catalog until it's saved.
-fn record_sale(file: cli.File, request: Request, today: Date) -> Quote {
+fn record_sale(order: Order) -> Quote {
+  file = order.file
   var before: List<u8>? = none, sold: Quote? = none
   io.update(file.path(), contents => {
     current = contents else fail io.error(file.path(), :missing)
-    sale = seedmix.sell(decode<Catalog>(file, current), request, today)
+    today = order.calendar.today()
+    sale = seedmix.sell(decode<Catalog>(file, current), order.request, today)
     before = copy current
     sold = sale.quote
     concat([json.pretty(json.encode(sale.catalog)), "\n"])
@@ -66,6 +84,8 @@ fn record_sale(file: cli.File, request: Request, today: Date) -> Quote {
       fail NotSaved { message: "the sale may have been recorded, so check the stock: {e}" }
     }
 
+    // A mix that's refused is refused in the same way where nothing can be saved.
+    if before is none and not tasks.is_canceled() { _ = order.quote() }
     fail NotSaved { message: "the sale couldn't be saved: {e}" }
   }
 
@@ -82,8 +102,8 @@ fn still_holds(file: cli.File, bytes: [u8]) -> Bool {
 fn tell(message: LogLine) { io.print_error("seedmix: {message}") }
 
 // Records the sale and says how that went, and returns the exit code.
-fn sell(file: cli.File, request: Request, today: Date) -> u8 {
-  quote = record_sale(file, request, today) catch NotSaved(unsaved) {
+fn sell(order: Order) -> u8 {
+  quote = record_sale(order) catch NotSaved(unsaved) {
     tell(unsaved.message)
     return 3
   }
@@ -93,9 +113,8 @@ fn sell(file: cli.File, request: Request, today: Date) -> u8 {
 
 // A signal cancels the sale's waits, but ends the program only once the outcome has been told.
 // There's no time limit on that, or a slow disk could let a sale be saved and not reported.
-fn sell_despite_signals(file: cli.File, request: Request, today: Date) -> u8 {
-  (exit_code, received) =
-    sockets.until_signal([:int, :term, :hup], forever, () => sell(file, request, today))
+fn sell_despite_signals(order: Order) -> u8 {
+  (exit_code, received) = sockets.until_signal([:int, :term, :hup], forever, () => sell(order))
   if received is some(signal) and signal != :pipe {
     // Ctrl-C also ends a program that the quote is piped to.
     if exit_code == 0 { tell("interrupted, but the sale was recorded") }
@@ -107,14 +126,18 @@ fn sell_despite_signals(file: cli.File, request: Request, today: Date) -> u8 {
 
 // Returns the exit code.
 fn run(options: Options) -> u8 {
-  today = options.date else local_date()
-  catalog = load<Catalog>(options.catalog)
-  request = load<Request>(options.request)
+  order = Order {
+    calendar: Calendar(options.date),
+    file: options.catalog,
+    catalog: load<Catalog>(options.catalog),
+    request: load<Request>(options.request),
+  }
 
-  // A sale is quoted first too, so that it's refused in the same way where nothing can be saved.
-  quote = seedmix.quote(catalog, request, today)
-  if not options.sell { return print(text_of(quote)) }
-  sell_despite_signals(options.catalog, request, today)
+  if not options.sell { return print(text_of(order.quote())) }
+
+  // Only a sale whose day is already known can be refused without waiting for its turn.
+  if order.calendar is :fixed(_) { _ = order.quote() }
+  sell_despite_signals(order)
 }
 
 fn text_of(quote: Quote) -> Text { "{quote.bill()}\n{quote.label.text()}" }

@@ -199,9 +199,11 @@ test "a sale that's refused or has bad input does what a quote does, even on a f
     with scenarios {
   with_stock(() => {
     write_file("wrong", stock_of("1000", "-1", "200"))
+    write_file("weed", request_json.replace("Little bluestem", "Kudzu"))
     if each(false, true) { main_host().edit_disk(disk => disk.free_bytes = 0) }
     (arguments, exit_code) = each(
       ("catalog request --date 2027-08-01", 1),
+      ("catalog weed", 1),
       ("catalog missing", 2),
       ("missing request", 2),
       ("no/folder request", 2),
@@ -570,5 +572,29 @@ test "a sale that waits does what a quote does on the day of its turn" (has_date
     quoted = run_command("catalog request --date {day}")
     set_clock_before_midnight(4s)
     expect sell_after(wait, holder, if has_date { "--date {day}" } else { "" }) == quoted
+  })
+}
+
+test "a sale that can't get its turn is still refused as a quote is" with scenarios {
+  with_rye(one_lot, 2000, () => {
+    set_clock_before_midnight(1h)
+    quoted = run_command("catalog request")
+    expect quoted.exit_code == 1
+    for passed in 0..40 {
+      main_host().edit_disk(disk => disk.failing_calls = [passed])
+      outcome = run_command("catalog request --sell")
+      main_host().edit_disk(disk => disk.failing_calls = [])
+
+      // Only a file that can't be read hides the refusal.
+      expect outcome == quoted or (outcome.exit_code == 2 and outcome.stdout == "")
+    }
+  })
+}
+
+test "with --date, a refusal doesn't wait for another sale" with scenarios {
+  with_rye(one_lot, 100, () => {
+    holder = hold_the_turn()
+    expect start_command("catalog request --date 2027-07-02 --sell").wait_for_exit(100ms) == 1
+    holder.signal(:kill)
   })
 }
