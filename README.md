@@ -18,7 +18,9 @@ A lot may have `stock_grams`, and never runs out without it. Only whole incremen
 3. From the last emptied lot to the first, every increment that the plan can spare is put back.
 4. Each lot is charged by itself, with the breaks that its own weight reaches. The cheapest plan wins, and on a tie the lowest k.
 
-Only those plans are tried, so another split may be slightly cheaper. Each lot that's used has its own row on the bill and the label. A species with too little in all is refused, as in `not enough "Little bluestem" in stock: 120000 live seeds wanted, 89570 on hand`.
+Only those plans are tried, and another split can cost much less when it reaches a quantity break. Say that a meadow takes 1,000 g. Lot A has 200 g at 49.00, and lot B has 900 g at 100.00, or 50.00 from 900 g. Without `top_up`, the bag is 200 g of A and 800 g of B for 89.80, where 100 g of A and 900 g of B would cost 49.90. Topping up finds that one, but doesn't try every split either.
+
+Each lot that's used has its own row on the bill and the label. A species with too little in all is refused, as in `not enough "Little bluestem" in stock: 120000 live seeds wanted, 89570 on hand`.
 
 The time grows with the square of a species' short lots. 1,000 take about 0.01 s, and 20,000 about 2 s.
 
