@@ -159,6 +159,6 @@ The proofs stop at the values in a quote and a sale. Only tested:
 - **Reading and writing JSON,** which names are refused, and which two read the same.
 - **The command,** including how it finds today's date, and that it doesn't panic. `--sell` is tried with sales at the same time, and with a kill, a power cut, a failing disk and each of the three signals at each step of the save.
 
-Whole quotes, sales and refusals are also compared with that model, which shares no code with the library or its claims. The drawn mixes have 1 to 120 species, up to 11 lots of each, with and without stock and `top_up`, and up to 4 breaks to a lot, and use every decimal place that the inputs allow. Scripts price and sell the largest mix, of 10,000 species, with and without `top_up`. They price a species with very many lots or breaks, top up the latter, and price one with 1,000 short lots within a second. Another adds the library to a new project, and runs the example above there.
+Whole quotes, sales and refusals are also compared with that model, which shares no code with the library or its claims. The drawn mixes have 1 to 120 species, up to 11 lots of each, with and without stock and `top_up`, and up to 4 breaks to a lot, and use every decimal place that the inputs allow. Scripts price and sell the largest mix, of 10,000 species, with and without `top_up`. They price a species with very many lots or breaks, top up and cut both kinds, and price one with 1,000 short lots within a second. One sends signals to real sales. Another adds the library to a new project, and runs the example above there.
 
 Checked at run time: the inputs' ranges and rules, such as that the shares add up to 100. JSON that breaks one is refused with the reason, and building such a record in code panics. Each edit of a record checks it again, so fill a large Map or List first, and then put it in the catalog.
