@@ -210,7 +210,11 @@ pub fn cut_back(offers: [Offer], species: Species, seeds: SeedCount) -> List<Off
 
   wanted = live_weight_of(seeds, species.seeds_per_gram)
   proof sum_bounds(offers, offer => live_in(offer.lot, offer.weight.units), 0, 1 << 90)
-  var spare = offers.sum(offer => offer.live_weight()) - wanted, kept = List<Offer>()
+  live = offers.sum(offer => offer.live_weight())
+
+  // Without this step, no proof is found that `quote` returns.
+  prove live == live_of(offers) and wanted <= live <= 1 << 122
+  var spare = live - wanted, kept = List<Offer>()
   for index, offer in reverse offers {
     invariant 0 <= spare <= 1 << 122 and kept.size <= offers.size - index
     invariant spare == live_of(offers[..index]) + live_of(kept) - wanted
