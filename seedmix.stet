@@ -344,6 +344,7 @@ fn Line.cut_back(self, species: Species, today: ProofOnly<Date>) -> Line {
   Line { species: @species, live_seeds: @live_seeds, offers: kept, cost }
 }
 
+// Whether the net weight wouldn't fit in Grams.
 fn is_too_heavy(lines: [Line]) -> Bool {
   proved require are_few_rows(lines)
   claim never panics

@@ -70,7 +70,8 @@ pub spec fn is_raised(line: Line, plain: Line) -> Bool {
     and every index, offer in line.offers { is_more_for_less(offer, plain.offers[index]) }
 }
 
-// Whether each row has the cheapest weight of its lot, from the plain line's weight up.
+// Whether the line is raised and not yet cut: each row has the cheapest weight of its lot, from the
+// plain line's weight up.
 pub spec fn is_cheapest(line: Line, plain: Line, species: Species) -> Bool {
   is_raised(line, plain) and every index, offer in line.offers {
     is_cheapest_from(plain.offers[index].weight, offer, species.increment_grams)

@@ -7,6 +7,13 @@ import ./stock { is_in_stock, live_in }
 import ./units { Grams, SeedCount, Stock, Weight }
 import ./weighing { least_left, live_weight_of, supplies }
 
+spec fn live_of(offers: [Offer]) -> Int {
+  offers.sum(offer => live_in(offer.lot, offer.weight.units))
+}
+
+spec fn cost_of(offers: [Offer]) -> Int { offers.sum(offer => offer.cost.units) }
+pub spec fn weight_of(offers: [Offer]) -> Int { offers.sum(offer => offer.weight.units) }
+
 spec fn can_weigh_out(lot: Lot, weight: Weight, increment: Weight) -> Bool {
   weight.units % increment.units == 0 and is_in_stock(lot, weight.units)
 }
@@ -62,7 +69,7 @@ spec fn is_cheapest_within(spare: Int, offer: Offer, increment: Weight) -> Bool 
 // Whether no offer could be cut to a weighable amount, or to nothing, so that it costs less and the
 // offers still hold the seeds.
 pub spec fn has_no_cheaper_cut(offers: [Offer], species: Species, seeds: Int) -> Bool {
-  live = offers.sum(offer => live_in(offer.lot, offer.weight.units))
+  live = live_of(offers)
   every offer in offers {
     every amount: Stock {
       left = live - live_in(offer.lot, offer.weight.units - amount.units)
@@ -177,14 +184,23 @@ fn cut(offer: Offer, increment: Weight, spare: i128) -> Offer? {
 
   if offer.cost == 0 { return offer }
   least = try Weight.of(least_left(offer.weight, offer.lot.live_part(), increment, spare))
-  prove every amount: Stock {
-    if amount.units % increment.units == 0
-        and live_in(offer.lot, offer.weight.units - amount.units) <= spare {
-      amount >= least
-    }
+  if least == offer.weight { offer } else { cheapest_from(least, offer, increment) }
+}
+
+// With `sum` in place of the loop, the proof that `quote` returns is only sometimes found.
+fn total_live_weight(offers: [Offer]) -> i128 {
+  proved require offers.size <= 1 << 32
+  claim never panics
+  claim result == live_of(offers) and 0 <= result <= 1 << 122
+
+  var live = i128(0)
+  for index, offer in offers {
+    invariant live == live_of(offers[..index]) and 0 <= live <= index * (1 << 90)
+
+    live += offer.live_weight()
   }
 
-  if least == offer.weight { offer } else { cheapest_from(least, offer, increment) }
+  live
 }
 
 // Cuts each of a species' topped-up offers in turn, from the last to the first.
@@ -209,12 +225,7 @@ pub fn cut_back(offers: [Offer], species: Species, seeds: SeedCount) -> List<Off
   }
 
   wanted = live_weight_of(seeds, species.seeds_per_gram)
-  proof sum_bounds(offers, offer => live_in(offer.lot, offer.weight.units), 0, 1 << 90)
-  live = offers.sum(offer => offer.live_weight())
-
-  // Without this step, no proof is found that `quote` returns.
-  prove live == live_of(offers) and wanted <= live <= 1 << 122
-  var spare = live - wanted, kept = List<Offer>()
+  var spare = total_live_weight(offers) - wanted, kept = List<Offer>()
   for index, offer in reverse offers {
     invariant 0 <= spare <= 1 << 122 and kept.size <= offers.size - index
     invariant spare == live_of(offers[..index]) + live_of(kept) - wanted
@@ -239,13 +250,7 @@ pub fn cut_back(offers: [Offer], species: Species, seeds: SeedCount) -> List<Off
   kept
 }
 
-pub spec fn live_of(offers: [Offer]) -> Int {
-  offers.sum(offer => live_in(offer.lot, offer.weight.units))
-}
-
-pub spec fn cost_of(offers: [Offer]) -> Int { offers.sum(offer => offer.cost.units) }
-pub spec fn weight_of(offers: [Offer]) -> Int { offers.sum(offer => offer.weight.units) }
-
+// Without topping up, no increment is spare.
 pub proof fn just_enough_has_no_cut(offers: [Offer], species: Species, seeds: Int) {
   require are_just_enough(offers, species, seeds)
   require offers.all(offer => offer.weight.units % species.increment_grams.units == 0)
