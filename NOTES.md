@@ -35,7 +35,7 @@ None.
 - A plan whose cost doesn't fit in 64 bits is passed over, as a lot is.
 - Every sale rewrites the catalog, even if no lot in it has stock. Numbers get all their decimal places, and a lot without breaks gets `"breaks": []`.
 - If the disk fails after the new catalog has taken the old one's place, the sale isn't undone, since another may have followed it. No quote is printed, the exit is 3, and the message says that the sale may have been recorded.
-- After a signal, a saved sale gives up on its quote if that isn't read within about 7 s. It waits for as long as it takes for its message to be read, and for the disk.
+- A saved sale gives up on its quote if a slow disk or reader holds that up for 5 to 7 s after a signal, and says that the sale was recorded. It waits for as long as it takes for the disk, and for that message to be read.
 - Without `--date`, a sale waits for its turn even if it would be refused today, since a lot's test may be current by then.
 - A sale that's refused or has bad input exits with 1 or 2, even if the catalog couldn't have been saved.
 - A `stock_grams` of null is refused, and isn't taken for a lot that never runs out.

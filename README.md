@@ -62,7 +62,7 @@ A quote changes nothing. With `--sell`, the command first saves the catalog with
 
 The command exits with 1 if the mix is refused, and 2 for a wrong argument or file. It exits with 3 if a sale couldn't be saved or output was lost, and the message then says whether the sale was recorded. If the disk fails at the very end of the save, it says that the sale may have been, so check the stock before you sell again.
 
-Ctrl-C, SIGTERM or a hang-up stops a sale that's waiting for its turn, or isn't saved yet, and leaves the catalog untouched. A sale that has been saved first prints its quote, or a message that it was recorded. Either way, the command then ends by that signal. After a forced kill, a second Ctrl-C or a power cut, a sale may have been recorded without a word, so check the stock before you sell again. Do that too if you closed the terminal that it was printing to.
+Ctrl-C, SIGTERM or a hang-up stops a sale that's waiting for its turn. One that's further on either leaves the catalog untouched, or is saved and prints its quote or a message that it was recorded. Either way, the command then ends by that signal. After a forced kill, a second Ctrl-C or a power cut, a sale may have been recorded without a word, so check the stock before you sell again. Do that too if you closed the terminal that it was printing to.
 
 ## The inputs
 

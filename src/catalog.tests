@@ -149,10 +149,8 @@ test "two lots or species are taken for one just when their names read the same"
   expect not is_same
 }
 
-const cased: List<Char> = chars_where(char => unicode.lower_char(char) != char)
-
 test "no capital of any alphabet, and no dash, hides a repeat" {
-  for char in cased {
+  for char in chars_where(char => unicode.lower_char(char) != char) {
     expect not are_distinct([Name("{char}1"), Name(unicode.lower("{char}1"))])
   }
 
