@@ -304,8 +304,8 @@ test "a few small lots are topped up as the clerk tops them up" (seeds: u8) {
 
 // Every lot is short here, so several rows are raised and cut. Some are so cheap that cuts tie, or
 // save nothing.
-test "a split is topped up and cut as the clerk does it" {
-  sacks = List.filled_by(2 + Sim.below(5), _ => {
+test "a split is topped up and cut as the clerk does it" (count: u8) {
+  sacks = List.filled_by(2 + Int(count) % 5, _ => {
     base_rate = sim.one_of([0, 200, 3000, 3000, 20_000])
     var tiers = List<Tier>(), milligrams = 0, cents_per_kg = base_rate
     for _ in 0..Sim.below(4) {
@@ -330,6 +330,13 @@ test "a split is topped up and cut as the clerk does it" {
     ..rye_order(sacks, 1 + on_hand * (50 + Sim.below(45)) / 100),
     top_up: true,
   })
+
+  // A dear lot that finishes the split is often raised, and leaves several rows to share the cut.
+  rest = 2000 * (3 + Sim.below(8))
+  from = rest + 2000 * (1 + Sim.below(rest / 2000))
+  tiers: List<Tier> = [Tier { milligrams: from, cents_per_kg: 25_000 }]
+  dear = Sack { ..sacks[0], germination: 10_000, cents_per_kg: 60_000, tiers, stock: from }
+  expect_clerks_answer(Order { ..rye_order(sacks + [dear], on_hand + rest / 100), top_up: true })
 }
 
 // Small round numbers make ties, exact fits and surpluses common.
