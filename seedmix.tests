@@ -1,13 +1,9 @@
-import json
 import ./src/catalog { Lot }
-import ./src/samples { date, example_with, lot_of, lot_with_breaks, species_of, stocked }
+import ./src/samples {
+  date, example_catalog, example_request, lot_of, rye_catalog, rye_request, species_of, stocked,
+  with_breaks,
+}
 import ./src/units { Grams, Percent, Weight }
-
-const catalog_json: Str = embed "example/catalog.json"
-const request_json: Str = embed "example/request.json"
-
-fn example_catalog() -> Catalog { json.decode_strict<Catalog>(catalog_json) }
-fn example_request() -> Request { json.decode_strict<Request>(request_json) }
 
 // Returns the lot, the weight and the cost of each row.
 fn rows_of(priced: Quote) -> List<Text> {
@@ -47,12 +43,8 @@ test "the whole mix is refused once one species' last test has expired" {
   )
 }
 
-fn catalog_with(stocks: [(Str, Str)]) -> Catalog {
-  json.decode_strict<Catalog>(example_with(stocks))
-}
-
 fn quote_with(stocks: [(Str, Str)]) -> Quote {
-  quote(catalog_with(stocks), example_request(), samples.today)
+  quote(example_catalog(stocks), example_request(), samples.today)
 }
 
 test "stock that's just enough changes nothing" {
@@ -113,7 +105,7 @@ test "a species with too little stock is refused, with the seeds wanted and on h
 }
 
 test "a refusal is about the first species with a problem, whichever kind it is" {
-  catalog = catalog_with([("BM-26", "0")])
+  catalog = example_catalog([("BM-26", "0")])
   mix = Map<Name, Share>.of_pairs([("Butterfly milkweed", 50), ("Kudzu", 50)])
   expect quote(catalog, Request { ..example_request(), mix }, samples.today) fails :not_enough(
     "Butterfly milkweed",
@@ -126,15 +118,15 @@ test "a refusal is about the first species with a problem, whichever kind it is"
 }
 
 test "each sale lowers the stock, until there's too little" {
-  stock = catalog_with([("LB-25", "1000"), ("LB-26", "600"), ("BM-26", "200")])
+  stock = example_catalog([("LB-25", "1000"), ("LB-26", "600"), ("BM-26", "200")])
   first = sell(stock, example_request(), samples.today)
   expect first.quote.price == 106.59
-  expect first.catalog == catalog_with([("LB-25", "1000"), ("LB-26", "265"), ("BM-26", "106")])
+  expect first.catalog == example_catalog([("LB-25", "1000"), ("LB-26", "265"), ("BM-26", "106")])
 
   second = sell(first.catalog, example_request(), samples.today)
   expect second.quote.price == 108.55
   expect rows_of(second.quote)[..2] == ["LB-25 145.000 6.09", "LB-26 265.000 15.64"]
-  expect second.catalog == catalog_with([("LB-25", "855"), ("LB-26", "0"), ("BM-26", "12")])
+  expect second.catalog == example_catalog([("LB-25", "855"), ("LB-26", "0"), ("BM-26", "12")])
 
   expect sell(second.catalog, example_request(), samples.today) fails :not_enough(
     "Butterfly milkweed",
@@ -144,8 +136,8 @@ test "each sale lowers the stock, until there's too little" {
 }
 
 test "a sale leaves less than an increment in stock" {
-  sale = sell(catalog_with([("LB-26", "334.999")]), example_request(), samples.today)
-  expect sale.catalog == catalog_with([("LB-26", "4.999")])
+  sale = sell(example_catalog([("LB-26", "334.999")]), example_request(), samples.today)
+  expect sale.catalog == example_catalog([("LB-26", "4.999")])
 }
 
 test "a count or a price that's too large to hold is refused" {
@@ -179,10 +171,10 @@ test "the price can reach the most that 64 bits hold, and no more" {
 
 // Quotes free seed of two species, each of which takes one step of its scale.
 fn quote_steps(oak: Weight, rush: Weight) -> Quote {
-  free = species_of([lot_of("a", 0)])
+  free = [lot_of("a", 0)]
   species = Map<Name, Species>.of_pairs([
-    ("Oak", Species { ..free, increment_grams: oak }),
-    ("Rush", Species { ..free, increment_grams: rush }),
+    ("Oak", species_of(free, increment_grams: oak)),
+    ("Rush", species_of(free, increment_grams: rush)),
   ])
   mix = Map<Name, Share>.of_pairs([("Oak", 50), ("Rush", 50)])
   request = Request { square_meters: 1, seeds_per_square_meter: 2, mix }
@@ -254,26 +246,16 @@ test "only the rows that would cost less are raised" {
 }
 
 test "a sale takes the raised weights out of stock" {
-  sale = sell(catalog_with([("LB-26", "1000"), ("BM-26", "250")]), top_up_request(), samples.today)
+  sale =
+    sell(example_catalog([("LB-26", "1000"), ("BM-26", "250")]), top_up_request(), samples.today)
   expect sale.quote.price == 103.51
-  expect sale.catalog == catalog_with([("LB-26", "665"), ("BM-26", "150")])
+  expect sale.catalog == example_catalog([("LB-26", "665"), ("BM-26", "150")])
 }
 
 test "a sale isn't topped up past the stock" {
-  sale = sell(catalog_with([("BM-26", "99.999")]), top_up_request(), samples.today)
+  sale = sell(example_catalog([("BM-26", "99.999")]), top_up_request(), samples.today)
   expect totals_of(sale.quote) == "106.59 0.000 0.00"
-  expect sale.catalog == catalog_with([("BM-26", "5.999")])
-}
-
-// Rye takes a gram to the square meter, in steps of 10 g.
-fn rye_catalog(lots: [Lot]) -> Catalog {
-  rye = Species { ..species_of(lots), increment_grams: 10 }
-  Catalog { blending_fee: 0, species: Map.of_pairs([("Rye", rye)]) }
-}
-
-fn rye_request(square_meters: Area, top_up: Bool) -> Request {
-  mix = Map<Name, Share>.of_pairs([("Rye", 100)])
-  Request { square_meters, seeds_per_square_meter: 100, mix, top_up }
+  expect sale.catalog == example_catalog([("BM-26", "5.999")])
 }
 
 fn top_up_from(lots: [Lot], square_meters: Area) -> Quote {
@@ -281,29 +263,28 @@ fn top_up_from(lots: [Lot], square_meters: Area) -> Quote {
 }
 
 test "a break that would cost the same isn't taken" {
-  lots = [lot_with_breaks([(500, 80)])]
+  lots = [with_breaks(lot_of("B", 100), [(500, 80)])]
   expect rows_of(top_up_from(lots, 400)) == ["B 400.000 40.00"]
   expect rows_of(top_up_from(lots, 410)) == ["B 500.000 40.00"]
   expect totals_of(top_up_from(lots, 410)) == "40.00 90.000 1.00"
 }
 
 test "of several breaks the cheapest is taken, and on a tie the lighter" {
-  expect rows_of(top_up_from([lot_with_breaks([(400, 80), (500, 60)])], 390)) == ["B 500.000 30.00"]
-  expect rows_of(top_up_from([lot_with_breaks([(400, 80), (500, 64)])], 390)) == ["B 400.000 32.00"]
+  expect rows_of(top_up_from([with_breaks(lot_of("B", 100), [(400, 80), (500, 60)])], 390))
+    == ["B 500.000 30.00"]
+  expect rows_of(top_up_from([with_breaks(lot_of("B", 100), [(400, 80), (500, 64)])], 390))
+    == ["B 400.000 32.00"]
 }
 
 // Tops up from these lots, and then B, which costs 100.00, or 80.00 from 500 g.
 fn top_up_with_b(lots: [Lot], square_meters: Area) -> Quote {
-  top_up_from(lots + [lot_with_breaks([(500, 80)])], square_meters)
+  top_up_from(lots + [with_breaks(lot_of("B", 100), [(500, 80)])], square_meters)
 }
 
 test "a lot that's no longer needed leaves the bill, the label and the sale" {
   catalog = rye_catalog([
     stocked(lot_of("A", 90, valid_through: "2027-03-01"), 80),
-    Lot {
-      ..lot_of("B", 0, valid_through: "2027-07-01"),
-      price: lot_with_breaks([(500, 80)]).price,
-    },
+    with_breaks(lot_of("B", 100, valid_through: "2027-07-01"), [(500, 80)]),
   ])
 
   sale = sell(catalog, rye_request(490, top_up: true), samples.today)
@@ -358,7 +339,7 @@ test "rows are cut from the last to the first" {
 
 // README.md gives this example.
 test "topping up can reach a split that's much cheaper than any that's tried without it" {
-  lots = [stocked(lot_of("A", 49), 200), stocked(lot_with_breaks([(900, 50)]), 900)]
+  lots = [stocked(lot_of("A", 49), 200), stocked(with_breaks(lot_of("B", 100), [(900, 50)]), 900)]
   priced = top_up_from(lots, 1000)
   expect rows_of(priced) == ["A 100.000 4.90", "B 900.000 45.00"]
   expect totals_of(priced) == "49.90 0.000 39.90"
@@ -369,14 +350,14 @@ test "topping up can reach a split that's much cheaper than any that's tried wit
 }
 
 test "a lot that wasn't chosen isn't reconsidered" {
-  priced = top_up_from([lot_of("A", 90), lot_with_breaks([(500, 80)])], 450)
+  priced = top_up_from([lot_of("A", 90), with_breaks(lot_of("B", 100), [(500, 80)])], 450)
   expect rows_of(priced) == ["A 450.000 40.50"]
 }
 
 // Tops up two species, each of which takes 10 g at 100.00, and is free from the weight given.
 fn top_up_to(oak: Weight, rush: Weight) -> Quote {
   species = Map<Name, Species>.of([("Oak", oak), ("Rush", rush)], ((name, free_from)) => {
-    (name, Species { ..species_of([lot_with_breaks([(free_from, 0)])]), increment_grams: 0.001 })
+    (name, species_of([with_breaks(lot_of("B", 100), [(free_from, 0)])], increment_grams: 0.001))
   })
 
   mix = Map<Name, Share>.of_pairs([("Oak", 50), ("Rush", 50)])
@@ -392,7 +373,7 @@ test "a bag that would be too heavy to hold isn't topped up, and still gets its 
 
 test "nor is one that would only fit once it was cut" {
   most = Grams.units(Int.max_value())
-  lots = [stocked(lot_of("A", 90), 80), lot_with_breaks([(most - 10, 0)])]
+  lots = [stocked(lot_of("A", 90), 80), with_breaks(lot_of("B", 100), [(most - 10, 0)])]
   expect totals_of(top_up_from(lots, 490)) == "48.20 0.000 0.00"
 }
 

@@ -1,13 +1,10 @@
 import sim
 import unicode
-import ./samples { date }
-
-const example: Str = embed "../example/catalog.json"
+import ./samples { catalog_json, date, example_catalog, json_error }
 
 // Returns why the example is refused after an edit.
-fn refusal(before: Str, after: Str) -> Text {
-  _ = json.decode_strict<Catalog>(example.replace(before, after)) catch e { return "{e}" }
-  "accepted"
+fn error_with(before: Str, after: Str) -> Text {
+  json_error<Catalog>(catalog_json.replace(before, after))
 }
 
 test "a test is current from its date through its last valid day" {
@@ -23,52 +20,52 @@ test "a test is current from its date through its last valid day" {
 }
 
 test "the example catalog is read exactly" {
-  catalog = json.decode_strict<Catalog>(example)
+  catalog = example_catalog()
   expect catalog.blending_fee == 7.50
   expect catalog.species["Butterfly milkweed"].lots[0].analysis.purity == 96.25
 }
 
 test "a number is refused if it's out of range, or would have to be rounded" {
-  expect refusal("96.25", "100.01").ends_with("must be 0 to 100")
-  expect refusal("96.25", "96.255").ends_with("must have at most 2 digits after the point")
-  expect refusal("7.50", "-1").ends_with("must be at least 0")
-  expect refusal(each("530", "0.5"), "0").ends_with("must be more than 0")
+  expect error_with("96.25", "100.01").ends_with("must be 0 to 100")
+  expect error_with("96.25", "96.255").ends_with("must have at most 2 digits after the point")
+  expect error_with("7.50", "-1").ends_with("must be at least 0")
+  expect error_with(each("530", "0.5"), "0").ends_with("must be more than 0")
 }
 
 test "stock is 0 or more, to three decimal places" {
-  expect refusal(`"id"`, `"stock_grams": ` + each("0", "0.001", "1000") + `, "id"`) == "accepted"
-  expect refusal(`"id"`, `"stock_grams": -1, "id"`).ends_with("must be at least 0")
-  expect refusal(`"id"`, `"stock_grams": 1.0001, "id"`)
+  expect error_with(`"id"`, `"stock_grams": ` + each("0", "0.001", "1000") + `, "id"`) == "accepted"
+  expect error_with(`"id"`, `"stock_grams": -1, "id"`).ends_with("must be at least 0")
+  expect error_with(`"id"`, `"stock_grams": 1.0001, "id"`)
     .ends_with("must have at most 3 digits after the point")
-  expect refusal(`"id"`, `"stock_grams": null, "id"`).ends_with("is null")
+  expect error_with(`"id"`, `"stock_grams": null, "id"`).ends_with("is null")
 }
 
 test "a name has to be printable, and listed once" {
-  expect refusal(each("LB-25", "Little bluestem"), each(" ", `a\nb`))
+  expect error_with(each("LB-25", "Little bluestem"), each(" ", `a\nb`))
     .ends_with("can't be blank or hold control characters")
-  expect refusal("LB-25", "LB-26").ends_with("a lot is listed twice")
-  expect refusal("Little bluestem", "Butterfly milkweed").ends_with("appears twice")
+  expect error_with("LB-25", "LB-26").ends_with("a lot is listed twice")
+  expect error_with("Little bluestem", "Butterfly milkweed").ends_with("appears twice")
 }
 
 test "a name can't hold anything that would move or reorder the label's text" {
   unsafe = each(`\t`, `\r`, `\u0000`, `\u001b`, `\u007f`, `\u0085`, `\u2028`, `\u202e`)
-  expect refusal(each("LB-25", "Little bluestem"), "a{unsafe}b")
+  expect error_with(each("LB-25", "Little bluestem"), "a{unsafe}b")
     .ends_with("can't be blank or hold control characters")
 }
 
 test "a name that prints as nothing is blank" {
   invisible = each(`\u00ad`, `\u3164`, `\ufe0f`, `\u2800`, `\u00ad \u034f`)
-  expect refusal(each("LB-25", "Little bluestem"), invisible)
+  expect error_with(each("LB-25", "Little bluestem"), invisible)
     .ends_with("can't be blank or hold control characters")
 }
 
 test "a stray space or an invisible character doesn't hide a lot that's listed twice" {
-  expect refusal("LB-25", each("LB-26 ", `\u00a0LB-26`, `LB-26\u200b`, `LB\u00ad-26`))
+  expect error_with("LB-25", each("LB-26 ", `\u00a0LB-26`, `LB-26\u200b`, `LB\u00ad-26`))
     .ends_with("a lot is listed twice")
 }
 
 test "nor does it hide a species that's listed twice" {
-  expect refusal("Little bluestem", each("Butterfly milkweed ", `Butterfly\u00a0milkweed`))
+  expect error_with("Little bluestem", each("Butterfly milkweed ", `Butterfly\u00a0milkweed`))
     .ends_with("a species is listed twice")
 }
 
@@ -139,8 +136,9 @@ test "two lots or species are taken for one just when their names read the same"
     (`"Little bluestem"`, `"Butterfly milkweed"`, "a species is listed twice"),
   ])
 
-  edited =
-    example.replace(one, json.quote(retyped(first))).replace(other, json.quote(retyped(second)))
+  edited = catalog_json
+    .replace(one, json.quote(retyped(first)))
+    .replace(other, json.quote(retyped(second)))
   _ = json.decode_strict<Catalog>(edited) catch e {
     expect is_same and "{e}".ends_with(reason)
     return
@@ -164,7 +162,7 @@ test "a lot that's listed twice is found wherever it is" {
 }
 
 test "a lot that contradicts itself, or has a misspelled field, is refused" {
-  expect refusal("2027-06-30", "2026-06-30").ends_with("valid_through is before tested_on")
-  expect refusal("59.00", "69.00").ends_with("a quantity break can't raise the price")
-  expect refusal("breaks", "brakes").ends_with("isn't allowed here")
+  expect error_with("2027-06-30", "2026-06-30").ends_with("valid_through is before tested_on")
+  expect error_with("59.00", "69.00").ends_with("a quantity break can't raise the price")
+  expect error_with("breaks", "brakes").ends_with("isn't allowed here")
 }

@@ -1,5 +1,4 @@
-import ./prices { PriceList, QuantityBreak }
-import ./samples { lot_of, species_of, stocked }
+import ./samples { lot_of, species_of, stocked, with_breaks }
 import ./units { SeedCount }
 
 fn chosen(lots: [Lot], seeds: SeedCount = 10_000) -> Text? {
@@ -21,8 +20,7 @@ test "rounding up can change which lot is cheapest" {
 }
 
 test "a quantity break can change which lot is cheapest" {
-  price = PriceList { per_kg: 120, breaks: [QuantityBreak { from_grams: 100, per_kg: 90 }] }
-  lots = [lot_of("flat", 100), Lot { ..lot_of("tiered", 120), price }]
+  lots = [lot_of("flat", 100), with_breaks(lot_of("tiered", 120), [(100, 90)])]
   expect chosen(lots, seeds: 9900) == "flat"
   expect chosen(lots, seeds: 9901) == "tiered"  // It's the rounded weight that reaches the break.
 }

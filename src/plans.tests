@@ -1,21 +1,15 @@
 import ./catalog { Lot }
-import ./prices { PriceList, QuantityBreak }
-import ./samples { lot_of, species_of, stocked }
+import ./samples { lot_of, rye, stocked, with_breaks }
 
-// Fills a species that has 100 seeds to the gram and is weighed in steps of 10 g.
+// Says how these lots of rye supply the seeds, and for how much.
 fn filled(lots: [Lot], seeds: SeedCount) -> Text {
-  species = Species { ..species_of(lots), increment_grams: 10 }
-  (used, cost) = fill(species, seeds, samples.today) else return "no plan"
+  (used, cost) = fill(rye(lots), seeds, samples.today) else return "no plan"
   rows = used.map(offer => "{offer.weight.text().without_trailing_zeros()} g of {offer.lot.id}")
   "{rows.join(", ")} for {cost}"
 }
 
-fn with_break(lot: Lot, from_grams: Weight, per_kg: Price) -> Lot {
-  Lot { ..lot, price: PriceList { ..lot.price, breaks: [QuantityBreak { from_grams, per_kg }] } }
-}
-
 test "a cheaper lot isn't emptied if that would lose a break" {
-  lots = [stocked(lot_of("A", 70), 100), with_break(lot_of("B", 100), 500, 80)]
+  lots = [stocked(lot_of("A", 70), 100), with_breaks(lot_of("B", 100), [(500, 80)])]
   expect filled(lots, 50_000) == "500 g of B for 40.00"
   expect filled(lots, 60_000) == "100 g of A, 500 g of B for 47.00"
 }
@@ -40,11 +34,10 @@ test "the last lot to be emptied is the first to be put back, and may lose its r
 }
 
 test "a short lot is ranked at the rate that its sellable stock reaches" {
+  lot = stocked(lot_of("A", 60), 109)
   other = stocked(lot_of("B", 50), 100)
-  expect filled([with_break(stocked(lot_of("A", 60), 109), 100, 40), other], 15_000)
-    == "100 g of A, 50 g of B for 6.50"
-  expect filled([with_break(stocked(lot_of("A", 60), 109), 105, 40), other], 15_000)
-    == "50 g of A, 100 g of B for 8.00"
+  expect filled([with_breaks(lot, [(100, 40)]), other], 15_000) == "100 g of A, 50 g of B for 6.50"
+  expect filled([with_breaks(lot, [(105, 40)]), other], 15_000) == "50 g of A, 100 g of B for 8.00"
 }
 
 test "a tie in rank goes to the test that expires first, and then to the first listed" {

@@ -6,11 +6,13 @@ import unix { SignalKind }
 import server/scenarios {
   CommandResult, HostProcess, main_host, read_file, run_command, start_command, write_file,
 }
+import ../catalog { Lot }
 import ../orders { MixSize, draw_order, in_days }
-import ../samples { example_with, lot_of, species_of }
+import ../samples {
+  catalog_json, example_with, lot_of, request_json, rye_catalog, rye_request, species_of, stocked,
+}
+import ../units { Money, Stock }
 
-const catalog_json: Str = embed "../../example/catalog.json"
-const request_json: Str = embed "../../example/request.json"
 const example_quote: Str = embed "../../example/quote.txt"
 
 fn with_tool(scene: fn()) {
@@ -344,30 +346,17 @@ test "two topped-up sales at once act as if one came after the other" with scena
   })
 }
 
-// A lot of pure seed, as JSON.
-fn lot_json(
-  id: Str,
-  grams: Int,
-  per_kg: Int = 100,
-  tested_on: Str = "2026-11-01",
-  valid_through: Str = "2027-07-01",
-) -> Text {
-  dates = "\"tested_on\": \"{tested_on}\", \"valid_through\": \"{valid_through}\""
-  analysis = "\"analysis\": \{\"purity\": 100, \"germination\": 100, {dates}}"
-  "\{\"id\": \"{id}\", \"stock_grams\": {grams}, {analysis}, \"price\": \{\"per_kg\": {per_kg}}}"
+fn rye_json(lots: [Lot]) -> Text { json.encode(rye_catalog(lots)) }
+
+// A catalog of these lots of rye, each with `grams` in stock at 100.00.
+fn rye_lots(ids: [Str], grams: Stock) -> Text {
+  rye_json(ids.map(id => stocked(lot_of(id, 100), grams)))
 }
 
-// Rye takes a gram to the square meter, in steps of 10 g.
-fn rye_json(lots: [Text]) -> Text {
-  rye = "\{\"seeds_per_gram\": 100, \"increment_grams\": 10, \"lots\": [{lots.join(", ")}]}"
-  "\{\"blending_fee\": 0, \"species\": \{\"Rye\": {rye}}}"
-}
-
-fn with_rye(catalog: Str, square_meters: Int, scene: fn()) {
+fn with_rye(catalog: Str, square_meters: units.Area, scene: fn()) {
   with_tool(() => {
     write_file("catalog", catalog)
-    mix = `"seeds_per_square_meter": 100, "mix": {"Rye": 100}`
-    write_file("request", "\{\"square_meters\": {square_meters}, {mix}}")
+    write_file("request", json.encode(rye_request(square_meters)))
     scene()
   })
 }
@@ -381,7 +370,7 @@ test "a lot that's listed again in another case, or with another hyphen, is refu
     ("LB\u{2013}26", "\"LB\u{2013}26\""),
   )
 
-  catalog = rye_json([lot_json("LB-26", 300), lot_json(again, 300)])
+  catalog = rye_lots(["LB-26", "Spare"], 300).replace("Spare", again)
   with_rye(catalog, 600, () => {
     expect run_command(sell_command)
       == failure(2, "catalog: \"species.Rye\": a lot is listed twice, as LB-26 and {shown}")
@@ -390,9 +379,9 @@ test "a lot that's listed again in another case, or with another hyphen, is refu
 }
 
 test "a lot without the hyphen is another lot" with scenarios {
-  with_rye(rye_json([lot_json("LB-26", 300), lot_json("LB26", 300)]), 600, () => {
+  with_rye(rye_lots(["LB-26", "LB26"], 300), 600, () => {
     expect run_command(sell_command).stdout.contains(" 60.00\n\n")
-    expect is_saved(rye_json([lot_json("LB-26", 0), lot_json("LB26", 0)]))
+    expect is_saved(rye_lots(["LB-26", "LB26"], 0))
   })
 }
 
@@ -449,7 +438,7 @@ test "wherever a lot or a species is repeated, the refusal has both spellings" (
   })
 }
 
-const one_lot: Text = rye_json([lot_json("A", 1000)])
+const one_lot: Text = rye_lots(["A"], 1000)
 
 test "Ctrl-C just after the save doesn't hide the sale" with scenarios {
   with_rye(one_lot, 100, () => {
@@ -458,8 +447,8 @@ test "Ctrl-C just after the save doesn't hide the sale" with scenarios {
     scenarios.wait_for(1m, () => saved_catalog() != one_lot)
     sale.signal(:int)
     _ = sale.wait_for_exit(1m)
-    expect is_saved(rye_json([lot_json("A", 900)]))
-    expect sale.stdout().ends_with("Sell by 2027-07-01\n") or sale.stderr().contains("recorded")
+    expect is_saved(rye_lots(["A"], 900))
+    expect sale.stdout().ends_with("Sell by 2027-06-30\n") or sale.stderr().contains("recorded")
   })
 }
 
@@ -485,7 +474,7 @@ test "wherever a signal comes, the catalog is untouched or the seller is told" w
     if saved_catalog() == one_lot {
       expect sale.stdout() == "" and not sale.stderr().contains("recorded")
     } else {
-      expect is_saved(rye_json([lot_json("A", 900)]))
+      expect is_saved(rye_lots(["A"], 900))
       expect sale.stdout() == quote or sale.stderr().contains("the sale was recorded")
     }
   })
@@ -530,10 +519,10 @@ fn sell_after(wait: Duration, holder: HostProcess, options: Str = "") -> Command
   CommandResult { exit_code, stdout: sale.stdout(), stderr: sale.stderr() }
 }
 
-fn old_and_new(old_grams: Int, new_grams: Int) -> Text {
+fn old_and_new(old_grams: Stock, new_grams: Stock) -> Text {
   rye_json([
-    lot_json("Old", old_grams, 50, valid_through: "2027-01-07"),
-    lot_json("New", new_grams),
+    stocked(lot_of("Old", 50, valid_through: "2027-01-07"), old_grams),
+    stocked(lot_of("New", 100), new_grams),
   ])
 }
 
@@ -555,13 +544,13 @@ test "a sale that waits does what a quote does on the day of its turn" (has_date
     with scenarios {
   lots = List.filled_by(1 + Sim.below(3), index => {
     first = Sim.below(3) - 1
-    lot_json(
+    lot = lot_of(
       "L-{index}",
-      sim.one_of([60, 1000]),
-      10 + Sim.below(90),
-      "{in_days(first)}",
-      "{in_days(first + Sim.below(2))}",
+      Money(10 + Sim.below(90)),
+      tested_on: "{in_days(first)}",
+      valid_through: "{in_days(first + Sim.below(2))}",
     )
+    stocked(lot, sim.one_of<Stock>([60, 1000]))
   })
 
   wait = Duration.from_seconds(1 + 2 * Sim.below(5))
