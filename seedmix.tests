@@ -1,7 +1,7 @@
 import ./src/catalog { Lot }
 import ./src/samples {
-  date, example_catalog, example_request, lot_of, rye_catalog, rye_request, species_of, stocked,
-  with_breaks,
+  date, example_catalog, example_request, lot_of, rye, rye_catalog, rye_request, species_of,
+  stocked, with_breaks,
 }
 import ./src/units { Grams, Percent, Weight }
 
@@ -147,6 +147,13 @@ test "a count or a price that's too large to hold is refused" {
   expect quote(costly, example_request(), samples.today) fails :too_large
 }
 
+test "seeds that can't be counted are too large, whatever the stock" {
+  catalog = rye_catalog([stocked(lot_of("A", 100), 0)])
+  dense = Request { ..rye_request(1), seeds_per_square_meter: Int.max_value() }
+  expect quote(catalog, dense, samples.today) fails :not_enough("Rye", 9223372036854775807, 0)
+  expect quote(catalog, Request { ..dense, square_meters: 2 }, samples.today) fails :too_large
+}
+
 // Quotes 2 kg of live seed of one species.
 fn quote_from(lots: [Lot]) -> Quote {
   catalog = Catalog { blending_fee: 5, species: Map.of_pairs([("Rye", species_of(lots))]) }
@@ -154,6 +161,14 @@ fn quote_from(lots: [Lot]) -> Quote {
 }
 
 test "a bag of one species pays the fee too" { expect quote_from([lot_of("a", 10)]).price == 25 }
+
+test "a purity of 0.85 means 0.85%" {
+  var lot = lot_of("A", 100)
+  lot.analysis.purity = 0.85
+  priced = quote(rye_catalog([lot]), rye_request(100), samples.today)
+  expect rows_of(priced) == ["A 11770.000 1177.00"]
+  expect priced.price == 1177
+}
 
 test "a cost that's too large isn't mistaken for a lack of seed" {
   expect quote_from([lot_of("dear", 90_000_000_000_000_000)]) fails :too_large
@@ -190,8 +205,8 @@ test "the net weight can reach the most that 64 bits hold, and no more" {
 test "a mix of any size up to 200 species gets a price" {
   size = each(1..=200)
   names = List.filled_by(size, index => Name("Plant {index}"))
-  rye = species_of([lot_of("a", 10)])
-  catalog = Catalog { blending_fee: 5, species: Map.of(names, name => (name, rye)) }
+  plant = species_of([lot_of("a", 10)])
+  catalog = Catalog { blending_fee: 5, species: Map.of(names, name => (name, plant)) }
 
   // The first species has what the others leave. Each 0.5% is 10 g, which costs 0.10.
   var mix = Map<Name, Share>.of(names, name => (name, 0.5))
@@ -276,6 +291,12 @@ test "of several breaks the cheapest is taken, and on a tie the lighter" {
     == ["B 400.000 32.00"]
 }
 
+test "a mistyped break is taken as it stands" {
+  priced = top_up_from([with_breaks(lot_of("A", 100), [(5000, 8)])], 410)
+  expect rows_of(priced) == ["A 5000.000 40.00"]
+  expect priced.bill().ends_with(" 40.00\nTopping up adds 4590.000 g and saves 1.00\n")
+}
+
 // Tops up from these lots, and then B, which costs 100.00, or 80.00 from 500 g.
 fn top_up_with_b(lots: [Lot], square_meters: Area) -> Quote {
   top_up_from(lots + [with_breaks(lot_of("B", 100), [(500, 80)])], square_meters)
@@ -335,6 +356,36 @@ test "rows are cut from the last to the first" {
   priced = top_up_with_b([stocked(lot_of("C", 5), 120), stocked(lot_of("A", 10), 60)], 600)
   expect rows_of(priced) == ["C 100.000 0.50", "B 500.000 40.00"]
   expect totals_of(priced) == "40.50 0.000 2.70"
+}
+
+test "a raised row can be cut below its first weight" {
+  lots = [
+    stocked(with_breaks(lot_of("A", 10, germination: 20), [(100, 7)]), 100),
+    stocked(with_breaks(lot_of("B", 100), [(500, 80)]), 500),
+  ]
+
+  plain = quote(rye_catalog(lots), rye_request(505), samples.today)
+  expect rows_of(plain) == ["A 80.000 0.80", "B 490.000 49.00"]
+  expect plain.price == 49.80
+
+  priced = top_up_from(lots, 505)
+  expect rows_of(priced) == ["A 30.000 0.30", "B 500.000 40.00"]
+  expect priced.bill().ends_with(" 40.30\nTopping up removes 40.000 g and saves 9.50\n")
+}
+
+test "one species can get lighter while another gets heavier" {
+  lot_a = lot_of("A", 8, germination: 50)
+  rye_b = with_breaks(lot_of("B", 100), [(500, 80)])
+  oat_b = with_breaks(lot_of("B", 100), [(620, 80)])
+  var catalog = rye_catalog([stocked(lot_a, 300), stocked(rye_b, 1000)])
+  catalog.species["Oat"] = species_of([stocked(oat_b, 1000)], increment_grams: 10)
+  mix = Map<Name, Share>.of_pairs([("Rye", 50), ("Oat", 50)])
+
+  sale = sell(catalog, Request { ..rye_request(1200, top_up: true), mix }, samples.today)
+  expect rows_of(sale.quote) == ["A 200.000 1.60", "B 500.000 40.00", "B 620.000 49.60"]
+  expect sale.quote.bill().ends_with(" 91.20\nTopping up removes 30.000 g and saves 16.20\n")
+  expect sale.catalog.species["Rye"].lots == [stocked(lot_a, 100), stocked(rye_b, 500)]
+  expect sale.catalog.species["Oat"].lots == [stocked(oat_b, 380)]
 }
 
 // README.md gives this example.

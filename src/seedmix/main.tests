@@ -385,6 +385,34 @@ test "a lot without the hyphen is another lot" with scenarios {
   })
 }
 
+test "the Turkish dotted and dotless i both differ from i" with scenarios {
+  ids: List<Str> = ["i-1", "\u{130}-1", "\u{131}-1"]
+  with_rye(rye_lots(ids, 100), 300, () => {
+    expect run_command(sell_command).stdout.contains(" 30.00\n\n")
+    expect is_saved(rye_lots(ids, 0))
+
+    write_file("catalog", rye_lots(ids + ["Spare"], 100).replace("Spare", "I-1"))
+    expect run_command(quote_command)
+      == failure(2, `catalog: "species.Rye": a lot is listed twice, as i-1 and I-1`)
+  })
+}
+
+test "a sale rewrites a catalog that has no stock, and a second leaves it the same" with scenarios {
+  typed = rye_json([lot_of("A", 100)]).replace(`100.00,"breaks":[]`, "100").replace("10.000", "10")
+  expect typed.contains(`"price":{"per_kg":100}`)
+  with_rye(typed, 100, () => {
+    expect run_command(sell_command).stdout.contains(" 10.00\n\n")
+    saved = saved_catalog()
+    for field in [`"per_kg": 100.00`, `"breaks": []`, `"increment_grams": 10.000`] {
+      expect saved.contains(field)
+    }
+
+    expect not saved.contains("stock_grams")
+    expect run_command(sell_command).exit_code == 0
+    expect saved_catalog() == saved
+  })
+}
+
 test "a species that's listed twice is refused by name" with scenarios {
   again = each("little bluestem", "Little bluestem ")
   further = "\"{again}\": " + `{"seeds_per_gram": 1, "increment_grams": 1, "lots": []}, `
