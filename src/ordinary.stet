@@ -2,12 +2,13 @@
 // for that proof, and `quote` doesn't test them.
 import time { Date }
 import ./catalog { Catalog, Lot, Species }
+import ./mix_rules { is_best_mix }
 import ./offers { Offer, are_just_enough, costs_at_least, fills, is_sound }
 import ./prices { cents_for }
-import ../seedmix {
-  Line, is_bag_too_large, is_best_mix, is_share_too_large, is_too_large, is_unavailable, quote,
-}
+import ./quotes { Line, is_bag_too_large }
+import ./refusals { is_share_too_large, is_too_large, is_unavailable }
 import ./request { Request, Share, is_asked_for }
+import ../seedmix { quote }
 import ./stock { can_be_sold, has_enough, live_in, stock_value }
 import ./units { Grams, SeedCount, Weight }
 

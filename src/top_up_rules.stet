@@ -1,12 +1,16 @@
-// What topping up does to a whole bag, compared with the same request without it.
+// What topping up does to a bag, compared with the same request without it.
 import time { Date }
-import ./catalog { Catalog, Species }
+import ./catalog { Catalog, Lot, Species }
+import ./mix_rules { is_best_mix }
+import ./offers { Offer, are_just_enough }
+import ./prices { cents_for }
+import ./quotes { Line, Quote }
 import ./request { Request }
-import ../seedmix { Line, Quote, is_best_mix, quote }
-import ./top_ups {
-  has_no_cheaper_cut, is_cheapest_from, is_more_for_less, is_same_or_cheaper,
-  just_enough_has_no_cut,
-}
+import ../seedmix { quote }
+import ./stock { live_in }
+import ./top_ups { can_weigh_out, live_of }
+import ./units { Stock, Weight }
+import ./weighing { supplies }
 
 pub proof fn topping_up_only_saves(catalog: Catalog, request: Request, today: Date) {
   spec without = Request { ..request, top_up: false }
@@ -98,6 +102,71 @@ pub spec fn has_nothing_to_cut(lines: [Line], catalog: Catalog) -> Bool {
     catalog.species.get(line.species) is some(species)
       and has_no_cheaper_cut(line.offers, species, line.live_seeds)
   }
+}
+
+// Whether the offer is unchanged, or is more of the same lot for less money.
+pub spec fn is_more_for_less(raised: Offer, offer: Offer) -> Bool {
+  raised == offer
+    or (raised.lot == offer.lot and raised.weight > offer.weight and raised.cost < offer.cost)
+}
+
+// Whether the offer is unchanged, or is another amount of the same lot for less money.
+pub spec fn is_same_or_cheaper(after: Offer, offer: Offer) -> Bool {
+  after == offer or (after.lot == offer.lot and after.cost < offer.cost)
+}
+
+// Whether the offer is unchanged, or is less of the same lot for less money.
+pub spec fn is_same_or_less(left: Offer, offer: Offer) -> Bool {
+  is_same_or_cheaper(left, offer) and left.weight <= offer.weight
+}
+
+// Whether no weight of the lot from `least` up would cost less than the offer, and no lighter one
+// would cost the same.
+pub spec fn is_cheapest_from(least: Weight, offer: Offer, increment: Weight) -> Bool {
+  every weight: Weight {
+    if weight >= least and can_weigh_out(offer.lot, weight, increment) {
+      (offer.cost.units, offer.weight) <= (cents_for(offer.lot.price, weight), weight)
+    }
+  }
+}
+
+// What this much of the lot costs. None of it costs nothing.
+spec fn cents_of(lot: Lot, amount: Stock) -> Int {
+  if amount > 0 { cents_for(lot.price, amount) } else { 0 }
+}
+
+// Whether no cut that gives up at most the `spare` live weight would cost less than the offer.
+pub spec fn is_cheapest_within(spare: Int, offer: Offer, increment: Weight) -> Bool {
+  every amount: Stock {
+    if amount < offer.weight
+        and amount.units % increment.units == 0
+        and live_in(offer.lot, offer.weight.units - amount.units) <= spare {
+      cents_of(offer.lot, amount) >= offer.cost.units
+    }
+  }
+}
+
+// Whether no offer could be cut to a weighable amount, or to nothing, so that it costs less and the
+// offers still hold the seeds.
+pub spec fn has_no_cheaper_cut(offers: [Offer], species: Species, seeds: Int) -> Bool {
+  live = live_of(offers)
+  every offer in offers {
+    every amount: Stock {
+      left = live - live_in(offer.lot, offer.weight.units - amount.units)
+      if amount < offer.weight
+          and amount.units % species.increment_grams.units == 0
+          and supplies(left, species.seeds_per_gram, seeds) {
+        cents_of(offer.lot, amount) >= offer.cost.units
+      }
+    }
+  }
+}
+
+// Without topping up, no increment is spare.
+proof fn just_enough_has_no_cut(offers: [Offer], species: Species, seeds: Int) {
+  require are_just_enough(offers, species, seeds)
+  require offers.all(offer => offer.weight.units % species.increment_grams.units == 0)
+  claim has_no_cheaper_cut(offers, species, seeds)
 }
 
 pub proof fn plain_bag_has_nothing_to_cut(

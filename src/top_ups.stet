@@ -1,20 +1,28 @@
 // Raises the weight of a lot to one of its quantity breaks, where more seed costs less, and then
 // cuts the seed that the species no longer needs.
-import ./catalog { Lot, Species }
-import ./offers { Offer, are_in_order, are_just_enough }
+import time { Date }
+import ./catalog { Catalog, Lot, Species }
+import ./mix_rules { is_supplied }
+import ./offers { Offer, are_enough, are_in_order }
 import ./prices { cents_at, cents_for }
+import ./quotes { Line, Quote, are_few_rows, are_whole_lines, is_bag_too_large }
 import ./stock { is_in_stock, live_in }
-import ./units { Grams, SeedCount, Stock, Weight }
+import ./top_up_rules {
+  are_cheapest, beats_heavier_rows, has_no_cheaper_cut, has_nothing_to_cut, is_cheapest,
+  is_cheapest_from, is_cheapest_within, is_more_for_less, is_no_dearer, is_same_or_cheaper,
+  is_same_or_less, is_topped_up, raised_and_cut,
+}
+import ./units { Grams, Money, SeedCount, Weight }
 import ./weighing { least_left, live_weight_of, supplies }
 
-spec fn live_of(offers: [Offer]) -> Int {
+pub spec fn live_of(offers: [Offer]) -> Int {
   offers.sum(offer => live_in(offer.lot, offer.weight.units))
 }
 
 spec fn cost_of(offers: [Offer]) -> Int { offers.sum(offer => offer.cost.units) }
 pub spec fn weight_of(offers: [Offer]) -> Int { offers.sum(offer => offer.weight.units) }
 
-spec fn can_weigh_out(lot: Lot, weight: Weight, increment: Weight) -> Bool {
+pub spec fn can_weigh_out(lot: Lot, weight: Weight, increment: Weight) -> Bool {
   weight.units % increment.units == 0 and is_in_stock(lot, weight.units)
 }
 
@@ -22,64 +30,6 @@ spec fn is_charged(offer: Offer, increment: Weight) -> Bool {
   can_weigh_out(offer.lot, offer.weight, increment)
     and offer.per_kg == offer.lot.price.rate_for(offer.weight)
     and offer.cost.units == cents_for(offer.lot.price, offer.weight)
-}
-
-// Whether the offer is unchanged, or is more of the same lot for less money.
-pub spec fn is_more_for_less(raised: Offer, offer: Offer) -> Bool {
-  raised == offer
-    or (raised.lot == offer.lot and raised.weight > offer.weight and raised.cost < offer.cost)
-}
-
-// Whether the offer is unchanged, or is another amount of the same lot for less money.
-pub spec fn is_same_or_cheaper(after: Offer, offer: Offer) -> Bool {
-  after == offer or (after.lot == offer.lot and after.cost < offer.cost)
-}
-
-// Whether no weight of the lot from `least` up would cost less than the offer, and no lighter one
-// would cost the same.
-pub spec fn is_cheapest_from(least: Weight, offer: Offer, increment: Weight) -> Bool {
-  every weight: Weight {
-    if weight >= least and can_weigh_out(offer.lot, weight, increment) {
-      (offer.cost.units, offer.weight) <= (cents_for(offer.lot.price, weight), weight)
-    }
-  }
-}
-
-// What this much of the lot costs. None of it costs nothing.
-spec fn cents_of(lot: Lot, amount: Stock) -> Int {
-  if amount > 0 { cents_for(lot.price, amount) } else { 0 }
-}
-
-// Whether the offer is unchanged, or is less of the same lot for less money.
-pub spec fn is_same_or_less(left: Offer, offer: Offer) -> Bool {
-  is_same_or_cheaper(left, offer) and left.weight <= offer.weight
-}
-
-// Whether no cut that gives up at most the `spare` live weight would cost less than the offer.
-spec fn is_cheapest_within(spare: Int, offer: Offer, increment: Weight) -> Bool {
-  every amount: Stock {
-    if amount < offer.weight
-        and amount.units % increment.units == 0
-        and live_in(offer.lot, offer.weight.units - amount.units) <= spare {
-      cents_of(offer.lot, amount) >= offer.cost.units
-    }
-  }
-}
-
-// Whether no offer could be cut to a weighable amount, or to nothing, so that it costs less and the
-// offers still hold the seeds.
-pub spec fn has_no_cheaper_cut(offers: [Offer], species: Species, seeds: Int) -> Bool {
-  live = live_of(offers)
-  every offer in offers {
-    every amount: Stock {
-      left = live - live_in(offer.lot, offer.weight.units - amount.units)
-      if amount < offer.weight
-          and amount.units % species.increment_grams.units == 0
-          and supplies(left, species.seeds_per_gram, seeds) {
-        cents_of(offer.lot, amount) >= offer.cost.units
-      }
-    }
-  }
 }
 
 // Returns the least weighable amount of the lot that reaches `target`, or none if that isn't in
@@ -250,9 +200,111 @@ pub fn cut_back(offers: [Offer], species: Species, seeds: SeedCount) -> List<Off
   kept
 }
 
-// Without topping up, no increment is spare.
-pub proof fn just_enough_has_no_cut(offers: [Offer], species: Species, seeds: Int) {
-  require are_just_enough(offers, species, seeds)
-  require offers.all(offer => offer.weight.units % species.increment_grams.units == 0)
-  claim has_no_cheaper_cut(offers, species, seeds)
+fn raise_line(line: Line, species: Species, today: ProofOnly<Date>) -> Line {
+  proved require are_enough(line.offers, line.cost.units, species, line.live_seeds, today)
+  claim never panics
+  claim are_enough(result.offers, result.cost.units, species, line.live_seeds, today)
+  claim is_cheapest(result, line, species) and is_no_dearer(result, line)
+
+  raised = line.offers.map(offer => topped_up(offer, species.increment_grams))
+  prove raised.sum(offer => offer.cost.units) <= line.offers.sum(offer => offer.cost.units)
+  prove raised.sum(offer => live_in(offer.lot, offer.weight.units))
+    >= line.offers.sum(offer => live_in(offer.lot, offer.weight.units))
+  cost = Money.units(raised.sum(offer => offer.cost.units))
+  Line { species: line.species, live_seeds: line.live_seeds, offers: raised, cost }
+}
+
+fn cut_line(line: Line, species: Species, today: ProofOnly<Date>) -> Line {
+  proved require line.offers.size <= 1 << 32
+  proved require line.offers.all(
+    offer => is_cheapest_from(offer.weight, offer, species.increment_grams)
+  )
+  proved require are_enough(line.offers, line.cost.units, species, line.live_seeds, today)
+  claim never panics
+  claim are_enough(result.offers, result.cost.units, species, line.live_seeds, today)
+  claim has_no_cheaper_cut(result.offers, species, line.live_seeds)
+  claim is_no_dearer(result, line)
+  claim 0 < result.offers.size <= line.offers.size
+    and weight_of(result.offers) <= weight_of(line.offers)
+
+  kept = cut_back(line.offers, species, line.live_seeds)
+  prove kept.sum(offer => offer.cost.units) <= line.cost.units
+  cost = Money.units(kept.sum(offer => offer.cost.units))
+  Line { species: line.species, live_seeds: line.live_seeds, offers: kept, cost }
+}
+
+// Whether the net weight wouldn't fit in Grams.
+fn is_too_heavy(lines: [Line]) -> Bool {
+  proved require are_few_rows(lines)
+  claim never panics
+  claim result == (lines.sum(line => weight_of(line.offers)) > Int.max_value())
+
+  var milligrams = i128(0)
+  for index, line in lines {
+    invariant milligrams == lines[..index].sum(done => weight_of(done.offers))
+      and 0 <= milligrams <= index * (1 << 95)
+
+    proof sum_bounds(line.offers, offer => offer.weight.units, 0, Int.max_value())
+    milligrams += line.offers.sum(offer => i128(offer.weight.units))
+  }
+
+  milligrams > Int.max_value()
+}
+
+// Raises rows, and then cuts what that has made spare. A bag that raising would make too heavy for
+// Grams is left as it is, so that it isn't refused.
+pub fn top_up(plain: Quote, catalog: Catalog, today: ProofOnly<Date>) -> Quote {
+  proved require are_few_rows(plain.lines)
+    and plain.lines.all(line => is_supplied(line, catalog, today))
+  proved require plain.blending_fee == catalog.blending_fee
+    and plain.grams_added == 0
+    and plain.money_saved == 0
+  claim never panics
+  claim is_topped_up(result, plain, catalog)
+  claim result == plain or has_nothing_to_cut(result.lines, catalog)
+  claim result.lines.all(line => is_supplied(line, catalog, today))
+  claim result.blending_fee == plain.blending_fee
+    and result.label.square_meters == plain.label.square_meters
+
+  raised = plain.lines.map(line => raise_line(line, catalog.species[line.species], today))
+  prove are_cheapest(raised, plain.lines, catalog)
+  prove every line in plain.lines { is_no_dearer(line, line) }
+  prove are_few_rows(raised)
+  if is_too_heavy(raised) { return plain }
+
+  prove every line in raised {
+    catalog.species.has(line.species)
+      and line.offers.size <= 1 << 32
+      and line.offers.all(
+        offer => is_cheapest_from(
+          offer.weight,
+          offer,
+          catalog.species[line.species].increment_grams,
+        )
+      )
+      and are_enough(
+        line.offers,
+        line.cost.units,
+        catalog.species[line.species],
+        line.live_seeds,
+        today,
+      )
+  }
+
+  lines = raised.map(line => cut_line(line, catalog.species[line.species], today))
+  prove every index, line in lines {
+    is_no_dearer(line, plain.lines[index])
+      and beats_heavier_rows(line, plain.lines[index], catalog.species[line.species])
+  } by {
+    raised_and_cut(line, raised[index], plain.lines[index], catalog.species[line.species])
+  }
+
+  prove lines.sum(line => weight_of(line.offers)) <= raised.sum(line => weight_of(line.offers))
+  prove lines.sum(line => line.cost.units) <= plain.lines.sum(line => line.cost.units)
+  prove are_few_rows(lines) and are_whole_lines(lines)
+
+  // So the `else` is never taken. If it panics, no proof is found that `quote` returns.
+  prove not is_bag_too_large(lines, catalog.blending_fee)
+  cheaper = Quote.of(lines, catalog.blending_fee, plain.label.square_meters) else return plain
+  cheaper.compared_with(plain)
 }

@@ -1,5 +1,5 @@
 import ./samples { lot_of, stocked, with_breaks }
-import ./units { Money, Price }
+import ./units { Price, Stock }
 
 const at_100: Lot = lot_of("a", 100)
 

@@ -3,10 +3,11 @@
 import time { Date }
 import ./catalog { Catalog, Lot, Name, Species }
 import ./label { Label }
+import ./mix_rules { is_supplied_mix }
 import ./offers { are_enough }
+import ./quotes { Line, charged_for }
 import ./request { Request }
 import ./sales { is_within_stock, weight_among }
-import ../seedmix { Line, charged_for, is_supplied_mix }
 import ./units { Stock }
 
 proof fn sum_of_one<T: Exact>(items: [T], term: fn(T) -> Int, limit: Int) {
