@@ -132,7 +132,7 @@ pub spec fn is_no_better(index: Int, weight: Weight, best: Pick?, species: Speci
     <= (cents, lot.analysis.valid_through, index)
 }
 
-pub spec fn is_cheapest(
+pub spec fn is_cheapest_pick(
   best: Pick?,
   species: Species,
   taken: [Stock],
@@ -179,7 +179,7 @@ fn pick_from(species: Species, position: Size, wanted: LiveWeight, today: Date) 
 // that's listed first.
 pub fn cheapest(species: Species, taken: [Stock], wanted: LiveWeight, today: Date) -> Pick? {
   proved require taken.size == species.lots.size and wanted > 0
-  claim is_cheapest(result, species, taken, wanted, today)
+  claim is_cheapest_pick(result, species, taken, wanted, today)
   claim if result is some(pick) {
     is_priced(pick, species)
       and taken[pick.position] == 0

@@ -44,49 +44,49 @@ spec fn are_weighable(species: Species, weights: [Stock]) -> Bool {
   weights.all(weight => weight.units % species.increment_grams.units == 0)
 }
 
-spec fn live_at(species: Species, position: Int, weight: Stock) -> Int {
+spec fn live_from_lot(species: Species, position: Int, weight: Stock) -> Int {
   lot = species.lots.get(position) else return 0
   live_in(lot, weight.units)
 }
 
-spec fn cents_at(species: Species, position: Int, weight: Stock) -> Int {
+spec fn cents_from_lot(species: Species, position: Int, weight: Stock) -> Int {
   claim result >= 0
 
   lot = species.lots.get(position) else return 0
   if weight > 0 { cents_for(lot.price, weight) } else { 0 }
 }
 
-spec fn live_of(species: Species, weights: [Stock]) -> Int {
-  range_list(0, weights.size).sum(index => live_at(species, index, weights[index]))
+spec fn live_taken(species: Species, weights: [Stock]) -> Int {
+  range_list(0, weights.size).sum(index => live_from_lot(species, index, weights[index]))
 }
 
-spec fn cents_of(species: Species, weights: [Stock]) -> Int {
-  range_list(0, weights.size).sum(index => cents_at(species, index, weights[index]))
+spec fn cents_taken(species: Species, weights: [Stock]) -> Int {
+  range_list(0, weights.size).sum(index => cents_from_lot(species, index, weights[index]))
 }
 
 proof fn one_weight_differs(species: Species, before: [Stock], after: [Stock], at: Int) {
   require 0 <= at < before.size, before.size == after.size
   require every index in 0..before.size { index == at or before[index] == after[index] }
-  claim live_of(species, after) - live_at(species, at, after[at])
-    == live_of(species, before) - live_at(species, at, before[at])
-  claim cents_of(species, after) - cents_at(species, at, after[at])
-    == cents_of(species, before) - cents_at(species, at, before[at])
+  claim live_taken(species, after) - live_from_lot(species, at, after[at])
+    == live_taken(species, before) - live_from_lot(species, at, before[at])
+  claim cents_taken(species, after) - cents_from_lot(species, at, after[at])
+    == cents_taken(species, before) - cents_from_lot(species, at, before[at])
 
   sum_differs_at(
     range_list(0, before.size),
     at,
-    index => cents_at(species, index, before[index]),
-    index => cents_at(species, index, after[index]),
+    index => cents_from_lot(species, index, before[index]),
+    index => cents_from_lot(species, index, after[index]),
   )
 }
 
 proof fn nothing_taken(species: Species, weights: [Stock]) {
   require weights.all(weight => weight == 0)
-  claim live_of(species, weights) == 0 and cents_of(species, weights) == 0
+  claim live_taken(species, weights) == 0 and cents_taken(species, weights) == 0
 }
 
 spec fn live_picked(species: Species, picks: [Pick]) -> Int {
-  picks.sum(pick => live_at(species, pick.position, pick.weight))
+  picks.sum(pick => live_from_lot(species, pick.position, pick.weight))
 }
 
 spec fn are_rising(picks: [Pick]) -> Bool {
@@ -103,7 +103,7 @@ spec fn is_good_plan(plan: Plan, species: Species, wanted: Int, today: Date) -> 
     and every pick in plan.picks {
       is_priced(pick, species)
         and can_take(species, species.lots[pick.position], pick.weight, today)
-        and spare < live_at(species, pick.position, species.increment_grams)
+        and spare < live_from_lot(species, pick.position, species.increment_grams)
     }
 }
 
@@ -147,11 +147,11 @@ proof fn costs_at_most_its_value(species: Species, lot: Lot, weight: Weight, tod
 
 proof fn modest_stock_has_a_price(species: Species, weights: [Stock], today: Date) {
   require is_modest(species, today), can_take_all(species, weights, today)
-  claim cents_of(species, weights) <= Int.max_value()
+  claim cents_taken(species, weights) <= Int.max_value()
 
   sum_le(
     range_list(0, weights.size),
-    index => cents_at(species, index, weights[index]),
+    index => cents_from_lot(species, index, weights[index]),
     index => lot_value(species, species.lots[index], today),
   )
 }

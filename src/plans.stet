@@ -95,12 +95,12 @@ data Plan { picks: List<Pick>, cost: Price }
 // below. Returns none if the cost is too large for Money.
 fn charge(species: Species, weights: [Stock]) -> Plan? {
   proved require weights.size == species.lots.size
-  claim if result is none { cents_of(species, weights) > Int.max_value() }
+  claim if result is none { cents_taken(species, weights) > Int.max_value() }
   claim if result is some(plan) {
     are_rising(plan.picks)
       and plan.picks.all(pick => is_priced(pick, species) and pick.weight == weights[pick.position])
       and plan.cost.units == plan.picks.sum(pick => pick.cost.units)
-      and live_picked(species, plan.picks) == live_of(species, weights)
+      and live_picked(species, plan.picks) == live_taken(species, weights)
   }
 
   var picks = List<Pick>()
@@ -113,11 +113,11 @@ fn charge(species: Species, weights: [Stock]) -> Plan? {
     }
 
     invariant live_picked(species, picks)
-      == range_list(0, position).sum(index => live_at(species, index, weights[index]))
+      == range_list(0, position).sum(index => live_from_lot(species, index, weights[index]))
     invariant picks.sum(pick => pick.cost.units)
-      == range_list(0, position).sum(index => cents_at(species, index, weights[index]))
+      == range_list(0, position).sum(index => cents_from_lot(species, index, weights[index]))
 
-    prove cents_at(species, position, weights[position]) <= cents_of(species, weights)
+    prove cents_from_lot(species, position, weights[position]) <= cents_taken(species, weights)
 
     weight = Weight.of(weights[position]) else continue
     picks.push(Pick { position, weight, cost: try lot.price.cost_of(weight) })
@@ -142,21 +142,21 @@ fn put_back(species: Species, emptied: [ShortLot], edit weights: [Stock], surplu
   claim if emptied.is_empty() { weights == old weights }
   claim are_weighable(species, weights)
     and every index, weight in weights { weight <= (old weights)[index] }
-  claim 0 <= live_of(species, old weights) - live_of(species, weights) <= surplus
+  claim 0 <= live_taken(species, old weights) - live_taken(species, weights) <= surplus
   claim every lot in emptied {
     weights[lot.position] == 0
-      or surplus - (live_of(species, old weights) - live_of(species, weights))
-        < live_at(species, lot.position, species.increment_grams)
+      or surplus - (live_taken(species, old weights) - live_taken(species, weights))
+        < live_from_lot(species, lot.position, species.increment_grams)
   }
 
   var spare = surplus
   for rank, lot in reverse emptied {
     invariant spare <= surplus
-      and live_of(species, old weights) - live_of(species, weights) == surplus - spare
+      and live_taken(species, old weights) - live_taken(species, weights) == surplus - spare
     invariant every left in 0..rank { weights[emptied[left].position] == emptied[left].weight }
     invariant every done in rank..emptied.size {
       weights[emptied[done].position] == 0
-        or spare < live_at(species, emptied[done].position, species.increment_grams)
+        or spare < live_from_lot(species, emptied[done].position, species.increment_grams)
     }
 
     spec before = weights
@@ -177,7 +177,7 @@ fn finish(
 ) -> Plan? {
   proved require is_emptying(emptied, species, weights, today) and missing > 0
   claim if result is some(plan) {
-    is_good_plan(plan, species, live_of(species, old weights) + missing, today)
+    is_good_plan(plan, species, live_taken(species, old weights) + missing, today)
   }
 
   claim if emptied.is_empty() { beats_single_lots(result, species, missing, today) }
@@ -207,11 +207,11 @@ fn finish(
   proof one_weight_differs(species, before, weights, last.position)
   surplus = i128(last.weight.units) * species.lots[last.position].live_part() - missing
   put_back(species, emptied, edit weights, surplus)
-  prove if is_modest(species, today) { cents_of(species, weights) <= Int.max_value() } by {
+  prove if is_modest(species, today) { cents_taken(species, weights) <= Int.max_value() } by {
     modest_stock_has_a_price(species, weights, today)
   }
 
-  prove if emptied.is_empty() { cents_of(species, weights) == last.cost.units } by {
+  prove if emptied.is_empty() { cents_taken(species, weights) == last.cost.units } by {
     nothing_taken(species, before)
   }
 
@@ -243,7 +243,7 @@ fn cheapest_plan(species: Species, wanted: LiveWeight, today: Date) -> Plan? {
   var best = finish(species, [], weights, missing, today)
   for rank, lot in short_lots {
     invariant is_emptying(short_lots[..rank], species, weights, today)
-    invariant 0 < missing <= wanted and live_of(species, weights) + missing == wanted
+    invariant 0 < missing <= wanted and live_taken(species, weights) + missing == wanted
 
     // The first plan is the best single lot, and only a cheaper one replaces it.
     invariant beats_single_lots(best, species, wanted, today)
@@ -268,12 +268,13 @@ fn cheapest_plan(species: Species, wanted: LiveWeight, today: Date) -> Plan? {
 
   prove if best is none and is_modest(species, today) { live_on_hand(species, today) < wanted } by {
     prove every index, lot in species.lots {
-      live_in(lot, counted_stock(species, lot, today)) == live_at(species, index, weights[index])
+      live_in(lot, counted_stock(species, lot, today))
+        == live_from_lot(species, index, weights[index])
     }
 
     sum_same(
       range_list(0, weights.size),
-      index => live_at(species, index, weights[index]),
+      index => live_from_lot(species, index, weights[index]),
       index => live_in(species.lots[index], counted_stock(species, species.lots[index], today)),
     )
   }

@@ -1,4 +1,5 @@
-// What topping up does to a bag, compared with the same request without it.
+// What topping up does to a bag, compared with the same request without it. The "plain" bag is
+// first "raised" and then "cut", and only after both is it "topped up". None of this runs.
 import time { Date }
 import ./catalog { Catalog, Lot, Species }
 import ./mix_rules { is_best_mix }
@@ -17,8 +18,8 @@ pub proof fn topping_up_only_saves(catalog: Catalog, request: Request, today: Da
   spec asking = Request { ..request, top_up: true }
 
   claim if quote(catalog, without, today) returns plain
-      and quote(catalog, asking, today) returns raised {
-    is_topped_up(raised, plain, catalog)
+      and quote(catalog, asking, today) returns topped_up {
+    is_topped_up(topped_up, plain, catalog)
   }
 
   // It's refused just when the request is without it, and in the same way.
@@ -29,70 +30,22 @@ pub proof fn topping_up_only_saves(catalog: Catalog, request: Request, today: Da
   claim if quote(catalog, without, today) returns _ { not (quote(catalog, asking, today) fails _) }
 }
 
-pub spec fn is_topped_up(raised: Quote, plain: Quote, catalog: Catalog) -> Bool {
-  raised.grams_added.units == raised.label.net_weight.units - plain.label.net_weight.units
-    and raised.money_saved.units == plain.price.units - raised.price.units
-    and raised.lines.size == plain.lines.size
-    and (every index, line in raised.lines { is_no_dearer(line, plain.lines[index]) })
-    and (beat_heavier_rows(raised.lines, plain.lines, catalog)
-      or (raised == plain and is_too_heavy_to_raise(plain.lines, catalog)))
+pub spec fn is_topped_up(topped_up: Quote, plain: Quote, catalog: Catalog) -> Bool {
+  topped_up.grams_added.units == topped_up.label.net_weight.units - plain.label.net_weight.units
+    and topped_up.money_saved.units == plain.price.units - topped_up.price.units
+    and topped_up.lines.size == plain.lines.size
+    and (every index, line in topped_up.lines { line_only_saves(line, plain.lines[index]) })
+    and (has_nothing_to_raise(topped_up.lines, plain.lines, catalog)
+      or (topped_up == plain and is_too_heavy_to_raise(plain.lines, catalog)))
 }
 
-// Whether the line is unchanged or costs less, and each of its rows is one of the plain line's, or
-// another amount of that lot for less money.
-pub spec fn is_no_dearer(line: Line, plain: Line) -> Bool {
-  line.species == plain.species
-    and line.live_seeds == plain.live_seeds
-    and (line == plain or line.cost < plain.cost)
-    and every offer in line.offers {
-      any before in plain.offers { is_same_or_cheaper(offer, before) }
-    }
-}
+// The rules for a whole bag.
 
-// Whether no row would cost less at any weight from the plain line's up, or the same and be
-// lighter.
-pub spec fn beats_heavier_rows(line: Line, plain: Line, species: Species) -> Bool {
-  every offer in line.offers {
-    any before in plain.offers {
-      before.lot == offer.lot and is_cheapest_from(before.weight, offer, species.increment_grams)
-    }
-  }
-}
-
-pub spec fn beat_heavier_rows(lines: [Line], plain: [Line], catalog: Catalog) -> Bool {
+// Whether no row of the bag would cost less at a weight from its plain one up.
+pub spec fn has_nothing_to_raise(lines: [Line], plain: [Line], catalog: Catalog) -> Bool {
   lines.size == plain.size and every index, line in lines {
     catalog.species.get(line.species) is some(species)
-      and beats_heavier_rows(line, plain[index], species)
-  }
-}
-
-// Whether the line has the plain one's lots, and each is unchanged or is more seed for less money.
-pub spec fn is_raised(line: Line, plain: Line) -> Bool {
-  line.species == plain.species
-    and line.live_seeds == plain.live_seeds
-    and line.offers.size == plain.offers.size
-    and every index, offer in line.offers { is_more_for_less(offer, plain.offers[index]) }
-}
-
-// Whether the line is raised and not yet cut: each row has the cheapest weight of its lot, from the
-// plain line's weight up.
-pub spec fn is_cheapest(line: Line, plain: Line, species: Species) -> Bool {
-  is_raised(line, plain) and every index, offer in line.offers {
-    is_cheapest_from(plain.offers[index].weight, offer, species.increment_grams)
-  }
-}
-
-pub spec fn are_cheapest(lines: [Line], plain: [Line], catalog: Catalog) -> Bool {
-  lines.size == plain.size and every index, line in lines {
-    catalog.species.get(line.species) is some(species) and is_cheapest(line, plain[index], species)
-  }
-}
-
-// Whether the net weight wouldn't fit in 64 bits, with every row raised.
-spec fn is_too_heavy_to_raise(plain: [Line], catalog: Catalog) -> Bool {
-  any lines: List<Line> {
-    are_cheapest(lines, plain, catalog)
-      and lines.sum(line => line.offers.sum(offer => offer.weight.units)) > Int.max_value()
+      and has_no_cheaper_raise(line, plain[index], species)
   }
 }
 
@@ -104,20 +57,88 @@ pub spec fn has_nothing_to_cut(lines: [Line], catalog: Catalog) -> Bool {
   }
 }
 
+pub spec fn is_raised_bag(lines: [Line], plain: [Line], catalog: Catalog) -> Bool {
+  lines.size == plain.size and every index, line in lines {
+    catalog.species.get(line.species) is some(species)
+      and is_raised_line(line, plain[index], species)
+  }
+}
+
+// Whether the net weight wouldn't fit in 64 bits, with every row raised.
+spec fn is_too_heavy_to_raise(plain: [Line], catalog: Catalog) -> Bool {
+  any lines: List<Line> {
+    is_raised_bag(lines, plain, catalog)
+      and lines.sum(line => line.offers.sum(offer => offer.weight.units)) > Int.max_value()
+  }
+}
+
+// The rules for one species.
+
+// Whether the line is unchanged or costs less, and each of its rows is one of the plain line's, or
+// another amount of that lot for less money.
+pub spec fn line_only_saves(line: Line, plain: Line) -> Bool {
+  line.species == plain.species
+    and line.live_seeds == plain.live_seeds
+    and (line == plain or line.cost < plain.cost)
+    and every offer in line.offers {
+      any before in plain.offers { offer_only_saves(offer, before) }
+    }
+}
+
+// Whether no row would cost less at any weight from the plain line's up, or the same and be
+// lighter.
+pub spec fn has_no_cheaper_raise(line: Line, plain: Line, species: Species) -> Bool {
+  every offer in line.offers {
+    any before in plain.offers {
+      before.lot == offer.lot and is_cheapest_from(before.weight, offer, species.increment_grams)
+    }
+  }
+}
+
+// Whether no offer could be cut to a weighable amount, or to nothing, so that it costs less and the
+// offers still hold the seeds.
+pub spec fn has_no_cheaper_cut(offers: [Offer], species: Species, seeds: Int) -> Bool {
+  live = live_of(offers)
+  every offer in offers {
+    every amount: Stock {
+      left = live - live_in(offer.lot, offer.weight.units - amount.units)
+      if amount < offer.weight
+          and amount.units % species.increment_grams.units == 0
+          and supplies(left, species.seeds_per_gram, seeds) {
+        cents_of(offer.lot, amount) >= offer.cost.units
+      }
+    }
+  }
+}
+
+// Whether the line is raised and not yet cut: it has the plain line's lots, and each has its
+// cheapest weight from the plain one up.
+pub spec fn is_raised_line(line: Line, plain: Line, species: Species) -> Bool {
+  line.species == plain.species
+    and line.live_seeds == plain.live_seeds
+    and line.offers.size == plain.offers.size
+    and every index, offer in line.offers {
+      is_unchanged_or_raised(offer, plain.offers[index])
+        and is_cheapest_from(plain.offers[index].weight, offer, species.increment_grams)
+    }
+}
+
+// The rules for one row.
+
+// Whether the offer is unchanged, or is another amount of the same lot for less money.
+pub spec fn offer_only_saves(after: Offer, offer: Offer) -> Bool {
+  after == offer or (after.lot == offer.lot and after.cost < offer.cost)
+}
+
 // Whether the offer is unchanged, or is more of the same lot for less money.
-pub spec fn is_more_for_less(raised: Offer, offer: Offer) -> Bool {
+pub spec fn is_unchanged_or_raised(raised: Offer, offer: Offer) -> Bool {
   raised == offer
     or (raised.lot == offer.lot and raised.weight > offer.weight and raised.cost < offer.cost)
 }
 
-// Whether the offer is unchanged, or is another amount of the same lot for less money.
-pub spec fn is_same_or_cheaper(after: Offer, offer: Offer) -> Bool {
-  after == offer or (after.lot == offer.lot and after.cost < offer.cost)
-}
-
 // Whether the offer is unchanged, or is less of the same lot for less money.
-pub spec fn is_same_or_less(left: Offer, offer: Offer) -> Bool {
-  is_same_or_cheaper(left, offer) and left.weight <= offer.weight
+pub spec fn is_unchanged_or_cut(left: Offer, offer: Offer) -> Bool {
+  offer_only_saves(left, offer) and left.weight <= offer.weight
 }
 
 // Whether no weight of the lot from `least` up would cost less than the offer, and no lighter one
@@ -142,22 +163,6 @@ pub spec fn is_cheapest_within(spare: Int, offer: Offer, increment: Weight) -> B
         and amount.units % increment.units == 0
         and live_in(offer.lot, offer.weight.units - amount.units) <= spare {
       cents_of(offer.lot, amount) >= offer.cost.units
-    }
-  }
-}
-
-// Whether no offer could be cut to a weighable amount, or to nothing, so that it costs less and the
-// offers still hold the seeds.
-pub spec fn has_no_cheaper_cut(offers: [Offer], species: Species, seeds: Int) -> Bool {
-  live = live_of(offers)
-  every offer in offers {
-    every amount: Stock {
-      left = live - live_in(offer.lot, offer.weight.units - amount.units)
-      if amount < offer.weight
-          and amount.units % species.increment_grams.units == 0
-          and supplies(left, species.seeds_per_gram, seeds) {
-        cents_of(offer.lot, amount) >= offer.cost.units
-      }
     }
   }
 }
@@ -189,8 +194,8 @@ pub proof fn plain_bag_has_nothing_to_cut(
 }
 
 pub proof fn raised_and_cut(line: Line, raised: Line, plain: Line, species: Species) {
-  require is_cheapest(raised, plain, species),
-    is_no_dearer(raised, plain),
-    is_no_dearer(line, raised)
-  claim is_no_dearer(line, plain) and beats_heavier_rows(line, plain, species)
+  require is_raised_line(raised, plain, species),
+    line_only_saves(raised, plain),
+    line_only_saves(line, raised)
+  claim line_only_saves(line, plain) and has_no_cheaper_raise(line, plain, species)
 }

@@ -8,9 +8,9 @@ import ./prices { cents_at, cents_for }
 import ./quotes { Line, Quote, are_few_rows, are_whole_lines, is_bag_too_large }
 import ./stock { is_in_stock, live_in }
 import ./top_up_rules {
-  are_cheapest, beats_heavier_rows, has_no_cheaper_cut, has_nothing_to_cut, is_cheapest,
-  is_cheapest_from, is_cheapest_within, is_more_for_less, is_no_dearer, is_same_or_cheaper,
-  is_same_or_less, is_topped_up, raised_and_cut,
+  has_no_cheaper_cut, has_no_cheaper_raise, has_nothing_to_cut, is_cheapest_from,
+  is_cheapest_within, is_raised_bag, is_raised_line, is_topped_up, is_unchanged_or_cut,
+  is_unchanged_or_raised, line_only_saves, offer_only_saves, raised_and_cut,
 }
 import ./units { Grams, Money, SeedCount, Weight }
 import ./weighing { least_left, live_weight_of, supplies }
@@ -52,7 +52,7 @@ fn weight_reaching(target: Weight, lot: Lot, increment: Weight) -> Weight? {
 // one. It's unchanged if that wouldn't save a cent.
 fn cheapest_from(least: Weight, offer: Offer, increment: Weight) -> Offer {
   proved require is_charged(offer, increment) and can_weigh_out(offer.lot, least, increment)
-  claim is_charged(result, increment) and is_same_or_cheaper(result, offer)
+  claim is_charged(result, increment) and offer_only_saves(result, offer)
   claim result == offer or (result.weight >= least and is_cheapest_from(least, result, increment))
   claim every weight: Weight {
     if weight >= least and can_weigh_out(offer.lot, weight, increment) {
@@ -100,10 +100,10 @@ fn cheapest_from(least: Weight, offer: Offer, increment: Weight) -> Offer {
 
 // Returns the offer at the break that costs least, and on a tie at the lighter one. It's unchanged
 // if no break would save a cent.
-pub fn topped_up(offer: Offer, increment: Weight) -> Offer {
+fn raise_offer(offer: Offer, increment: Weight) -> Offer {
   proved require is_charged(offer, increment)
   claim is_charged(result, increment)
-  claim is_more_for_less(result, offer)
+  claim is_unchanged_or_raised(result, offer)
   claim is_cheapest_from(offer.weight, result, increment)
 
   cheapest_from(offer.weight, offer, increment)
@@ -111,15 +111,15 @@ pub fn topped_up(offer: Offer, increment: Weight) -> Offer {
 
 // Returns the offer at the amount that costs least, of those that give up no more than the `spare`
 // live weight. It's none if that amount is nothing, and unchanged if no cut would save a cent.
-fn cut(offer: Offer, increment: Weight, spare: i128) -> Offer? {
+fn cut_offer(offer: Offer, increment: Weight, spare: i128) -> Offer? {
   proved require is_charged(offer, increment) and offer.lot.live_part() > 0 and spare >= 0
 
-  // The offer has been topped up, so only a lighter amount can be cheaper.
+  // The offer has been raised, so only a lighter amount can be cheaper.
   proved require is_cheapest_from(offer.weight, offer, increment)
 
   claim if result is some(left) {
     is_charged(left, increment)
-      and is_same_or_less(left, offer)
+      and is_unchanged_or_cut(left, offer)
       and live_in(offer.lot, offer.weight.units - left.weight.units) <= spare
       and is_cheapest_within(
         spare - live_in(offer.lot, offer.weight.units - left.weight.units),
@@ -153,8 +153,8 @@ fn total_live_weight(offers: [Offer]) -> i128 {
   live
 }
 
-// Cuts each of a species' topped-up offers in turn, from the last to the first.
-pub fn cut_back(offers: [Offer], species: Species, seeds: SeedCount) -> List<Offer> {
+// Cuts each of a species' raised offers in turn, from the last to the first.
+fn cut_offers(offers: [Offer], species: Species, seeds: SeedCount) -> List<Offer> {
   proved require offers.size <= 1 << 32 and are_in_order(offers, species)
   proved require supplies(live_of(offers), species.seeds_per_gram, seeds)
   proved require every offer in offers {
@@ -171,7 +171,7 @@ pub fn cut_back(offers: [Offer], species: Species, seeds: SeedCount) -> List<Off
   claim are_in_order(result, species)
   claim every left in result {
     is_charged(left, species.increment_grams)
-      and any offer in offers { is_same_or_less(left, offer) }
+      and any offer in offers { is_unchanged_or_cut(left, offer) }
   }
 
   wanted = live_weight_of(seeds, species.seeds_per_gram)
@@ -185,10 +185,10 @@ pub fn cut_back(offers: [Offer], species: Species, seeds: SeedCount) -> List<Off
     invariant every left in kept {
       is_charged(left, species.increment_grams)
         and is_cheapest_within(spare, left, species.increment_grams)
-        and any done in index..offers.size { is_same_or_less(left, offers[done]) }
+        and any done in index..offers.size { is_unchanged_or_cut(left, offers[done]) }
     }
 
-    lighter = cut(offer, species.increment_grams, spare)
+    lighter = cut_offer(offer, species.increment_grams, spare)
     spare -= offer.live_weight()
     if take lighter is some(left) {
       spare += left.live_weight()
@@ -204,9 +204,9 @@ fn raise_line(line: Line, species: Species, today: ProofOnly<Date>) -> Line {
   proved require are_enough(line.offers, line.cost.units, species, line.live_seeds, today)
   claim never panics
   claim are_enough(result.offers, result.cost.units, species, line.live_seeds, today)
-  claim is_cheapest(result, line, species) and is_no_dearer(result, line)
+  claim is_raised_line(result, line, species) and line_only_saves(result, line)
 
-  raised = line.offers.map(offer => topped_up(offer, species.increment_grams))
+  raised = line.offers.map(offer => raise_offer(offer, species.increment_grams))
   prove raised.sum(offer => offer.cost.units) <= line.offers.sum(offer => offer.cost.units)
   prove raised.sum(offer => live_in(offer.lot, offer.weight.units))
     >= line.offers.sum(offer => live_in(offer.lot, offer.weight.units))
@@ -223,11 +223,11 @@ fn cut_line(line: Line, species: Species, today: ProofOnly<Date>) -> Line {
   claim never panics
   claim are_enough(result.offers, result.cost.units, species, line.live_seeds, today)
   claim has_no_cheaper_cut(result.offers, species, line.live_seeds)
-  claim is_no_dearer(result, line)
+  claim line_only_saves(result, line)
   claim 0 < result.offers.size <= line.offers.size
     and weight_of(result.offers) <= weight_of(line.offers)
 
-  kept = cut_back(line.offers, species, line.live_seeds)
+  kept = cut_offers(line.offers, species, line.live_seeds)
   prove kept.sum(offer => offer.cost.units) <= line.cost.units
   cost = Money.units(kept.sum(offer => offer.cost.units))
   Line { species: line.species, live_seeds: line.live_seeds, offers: kept, cost }
@@ -267,8 +267,8 @@ pub fn top_up(plain: Quote, catalog: Catalog, today: ProofOnly<Date>) -> Quote {
     and result.label.square_meters == plain.label.square_meters
 
   raised = plain.lines.map(line => raise_line(line, catalog.species[line.species], today))
-  prove are_cheapest(raised, plain.lines, catalog)
-  prove every line in plain.lines { is_no_dearer(line, line) }
+  prove is_raised_bag(raised, plain.lines, catalog)
+  prove every line in plain.lines { line_only_saves(line, line) }
   prove are_few_rows(raised)
   if is_too_heavy(raised) { return plain }
 
@@ -293,8 +293,8 @@ pub fn top_up(plain: Quote, catalog: Catalog, today: ProofOnly<Date>) -> Quote {
 
   lines = raised.map(line => cut_line(line, catalog.species[line.species], today))
   prove every index, line in lines {
-    is_no_dearer(line, plain.lines[index])
-      and beats_heavier_rows(line, plain.lines[index], catalog.species[line.species])
+    line_only_saves(line, plain.lines[index])
+      and has_no_cheaper_raise(line, plain.lines[index], catalog.species[line.species])
   } by {
     raised_and_cut(line, raised[index], plain.lines[index], catalog.species[line.species])
   }

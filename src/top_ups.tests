@@ -10,13 +10,14 @@ fn offer_of(lot: Lot, weight: Weight) -> Offer {
 
 // Raises this weight of the lot, and returns its weight, rate and cost.
 fn raised(lot: Lot, weight: Weight, increment: Weight = 10) -> Text {
-  offer = topped_up(offer_of(lot, weight), increment)
+  offer = raise_offer(offer_of(lot, weight), increment)
   "{offer.weight} {offer.per_kg} {offer.cost}"
 }
 
 // Cuts this weight of the lot, of which `spare` isn't needed, and returns its weight and cost.
 fn cut_by(lot: Lot, weight: Weight, spare: Stock) -> Text {
-  left = cut(offer_of(lot, weight), 10, i128(spare.units) * lot.live_part()) else return "nothing"
+  left =
+    cut_offer(offer_of(lot, weight), 10, i128(spare.units) * lot.live_part()) else return "nothing"
   "{left.weight} {left.cost}"
 }
 
