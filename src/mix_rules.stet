@@ -4,34 +4,10 @@ import ./catalog { Catalog }
 import ./offers { are_enough }
 import ./plans { is_good_fill }
 import ./quotes { Line, are_few_rows }
-import ./request { Request, Share, is_asked_for }
+import ./request { Request, is_asked_for }
 
-// Whether the line supplies this share of the request, for no more than any single lot would.
-pub spec fn is_best(
-  line: Line,
-  share: Share,
-  catalog: Catalog,
-  request: Request,
-  today: Date,
-) -> Bool {
-  species = catalog.species.get(line.species) else return false
-  is_asked_for(request, share, line.live_seeds)
-    and is_good_fill(line.offers, line.cost.units, species, line.live_seeds, today)
-}
-
-// Whether there's a line for each requested species, in the request's order, and each is the best.
-pub spec fn is_best_mix(lines: [Line], catalog: Catalog, request: Request, today: Date) -> Bool {
-  lines.map(line => line.species) == request.mix.keys() and every line in lines {
-    request.mix.get(line.species) is some(share) and is_best(line, share, catalog, request, today)
-  }
-}
-
-pub spec fn is_supplied(line: Line, catalog: Catalog, today: Date) -> Bool {
-  species = catalog.species.get(line.species) else return false
-  are_enough(line.offers, line.cost.units, species, line.live_seeds, today)
-}
-
-// It's `is_best_mix`, for lines that may hold more seed than they have to.
+// Whether there's a line for each requested species, in the request's order, and each supplies its
+// share. They may hold more seed than they have to.
 pub spec fn is_supplied_mix(
   lines: [Line],
   catalog: Catalog,
@@ -43,6 +19,24 @@ pub spec fn is_supplied_mix(
       and is_asked_for(request, share, line.live_seeds)
       and is_supplied(line, catalog, today)
   }
+}
+
+// It's `is_supplied_mix`, for lines that haven't been topped up.
+pub spec fn is_best_mix(lines: [Line], catalog: Catalog, request: Request, today: Date) -> Bool {
+  is_supplied_mix(lines, catalog, request, today)
+    and lines.all(line => is_best(line, catalog, today))
+}
+
+// Whether the line holds its live seeds, for no more than any single lot would.
+pub spec fn is_supplied(line: Line, catalog: Catalog, today: Date) -> Bool {
+  species = catalog.species.get(line.species) else return false
+  are_enough(line.offers, line.cost.units, species, line.live_seeds, today)
+}
+
+// It's `is_supplied`, for a line that has no increment to spare and wins its ties.
+pub spec fn is_best(line: Line, catalog: Catalog, today: Date) -> Bool {
+  species = catalog.species.get(line.species) else return false
+  is_good_fill(line.offers, line.cost.units, species, line.live_seeds, today)
 }
 
 pub proof fn rows_are_few(lines: [Line], catalog: Catalog, request: Request, today: Date) {

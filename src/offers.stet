@@ -2,7 +2,7 @@
 import time { Date }
 import ./catalog { Lot, Species }
 import ./prices { cents_for }
-import ./stock { can_be_sold, is_in_stock, live_in }
+import ./stock { can_be_sold, can_weigh_out, is_in_stock, live_in }
 import ./units { Price, Stock, Weight }
 import ./weighing { LiveWeight, is_just_enough, supplies, weight_for }
 
@@ -10,6 +10,14 @@ import ./weighing { LiveWeight, is_just_enough, supplies, weight_for }
 pub data Offer { lot: Lot, weight: Weight, per_kg: Price, cost: Price }
 
 internal fn Offer.live_weight(self) -> LiveWeight { i128(@weight.units) * @lot.live_part() }
+
+// The offers' total live weight, cents and milligrams.
+pub spec fn live_of(offers: [Offer]) -> Int {
+  offers.sum(offer => live_in(offer.lot, offer.weight.units))
+}
+
+pub spec fn cost_of(offers: [Offer]) -> Int { offers.sum(offer => offer.cost.units) }
+pub spec fn weight_of(offers: [Offer]) -> Int { offers.sum(offer => offer.weight.units) }
 
 // An offer that has its lot's position in the species, and not a copy of the lot.
 pub data Pick { position: Size, weight: Weight, cost: Price }
@@ -24,26 +32,28 @@ pub fn Pick.offer(self, species: Species) -> Offer {
 pub spec fn fills(species: Species, lot: Lot, weight: Weight, seeds: Int, today: Date) -> Bool {
   step = species.increment_grams.units
   lot.analysis.tested_on <= today <= lot.analysis.valid_through
-    and is_in_stock(lot, weight.units)
-    and weight.units % step == 0
+    and can_weigh_out(lot, weight, species.increment_grams)
     and supplies(live_in(lot, weight.units), species.seeds_per_gram, seeds)
     and not supplies(live_in(lot, weight.units - step), species.seeds_per_gram, seeds)
 }
 
-// Whether the offer is a weighable amount that's in stock, of one of the species' current lots, at
-// that lot's price.
-pub spec fn is_sound(offer: Offer, species: Species, today: Date) -> Bool {
-  species.lots.has(offer.lot)
-    and can_be_sold(offer.lot, today)
-    and is_in_stock(offer.lot, offer.weight.units)
-    and offer.weight.units % species.increment_grams.units == 0
+// Whether the offer is a weighable amount that's in stock, at its lot's price.
+pub spec fn is_charged(offer: Offer, increment: Weight) -> Bool {
+  can_weigh_out(offer.lot, offer.weight, increment)
     and offer.per_kg == offer.lot.price.rate_for(offer.weight)
     and offer.cost.units == cents_for(offer.lot.price, offer.weight)
 }
 
+// It's `is_charged`, for a lot of the species that can be sold today.
+pub spec fn is_sound(offer: Offer, species: Species, today: Date) -> Bool {
+  species.lots.has(offer.lot)
+    and can_be_sold(offer.lot, today)
+    and is_charged(offer, species.increment_grams)
+}
+
 // Whether the offers together hold the seeds, and wouldn't with an increment less of any one.
 pub spec fn are_just_enough(offers: [Offer], species: Species, seeds: Int) -> Bool {
-  live = offers.sum(offer => live_in(offer.lot, offer.weight.units))
+  live = live_of(offers)
   supplies(live, species.seeds_per_gram, seeds) and every offer in offers {
     less = live - live_in(offer.lot, species.increment_grams.units)
     not supplies(less, species.seeds_per_gram, seeds)
@@ -79,11 +89,10 @@ pub spec fn are_enough(
   seeds: Int,
   today: Date,
 ) -> Bool {
-  live = offers.sum(offer => live_in(offer.lot, offer.weight.units))
-  supplies(live, species.seeds_per_gram, seeds)
+  supplies(live_of(offers), species.seeds_per_gram, seeds)
     and are_in_order(offers, species)
     and offers.all(offer => is_sound(offer, species, today))
-    and cents == offers.sum(offer => offer.cost.units)
+    and cents == cost_of(offers)
     and costs_at_least(cents, species, seeds, today)
 }
 

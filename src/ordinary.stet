@@ -3,7 +3,7 @@
 import time { Date }
 import ./catalog { Catalog, Lot, Species }
 import ./mix_rules { is_best_mix }
-import ./offers { Offer, are_just_enough, costs_at_least, fills, is_sound }
+import ./offers { Offer, are_just_enough, cost_of, fills, is_sound, live_of, weight_of }
 import ./prices { cents_for }
 import ./quotes { Line, is_bag_too_large }
 import ./refusals { is_share_too_large, is_too_large, is_unavailable }
@@ -107,8 +107,8 @@ proof fn offers_fit(offers: [Offer], species: Species, seeds: Int, today: Date) 
   require is_ordinary_species(species, today), 1 <= seeds <= most_seeds
   require are_just_enough(offers, species, seeds),
     offers.all(offer => is_sound(offer, species, today))
-  claim 0 <= offers.sum(offer => offer.weight.units) <= most_milligrams
-  claim offers.sum(offer => offer.cost.units) <= most_cents
+  claim 0 <= weight_of(offers) <= most_milligrams
+  claim cost_of(offers) <= most_cents
 
   // With one increment less of the first lot, even the poorest ordinary seed would be too little.
   prove offers.size > 0
@@ -128,8 +128,7 @@ proof fn offers_fit(offers: [Offer], species: Species, seeds: Int, today: Date) 
     offer => live_in(offer.lot, offer.weight.units),
     offer => species.seeds_per_gram.units * live_in(offer.lot, offer.weight.units),
   )
-  prove least * rest.sum(offer => offer.weight.units)
-    <= species.seeds_per_gram.units * rest.sum(offer => live_in(offer.lot, offer.weight.units))
+  prove least * weight_of(rest) <= species.seeds_per_gram.units * live_of(rest)
   prove first.weight.units >= step
 
   // The same holds of the first lot, without its last increment.
@@ -150,8 +149,7 @@ proof fn bag_fits(lines: [Line], catalog: Catalog, request: Request, today: Date
   prove lines.size <= 10_000
 
   prove every line in lines {
-    0 <= line.offers.sum(offer => offer.weight.units) <= most_milligrams
-      and line.cost.units <= most_cents
+    0 <= weight_of(line.offers) <= most_milligrams and line.cost.units <= most_cents
   } by {
     if request.mix.get(line.species) is some(share)
         and catalog.species.get(line.species) is some(species) {
@@ -159,6 +157,6 @@ proof fn bag_fits(lines: [Line], catalog: Catalog, request: Request, today: Date
     }
   }
 
-  sum_bounds(lines, line => line.offers.sum(offer => offer.weight.units), 0, most_milligrams)
+  sum_bounds(lines, line => weight_of(line.offers), 0, most_milligrams)
   sum_bounds(lines, line => line.cost.units, 0, most_cents)
 }

@@ -10,7 +10,9 @@ import ./stock { falls_short }
 
 fn line_for(name: Name, share: Share, catalog: Catalog, request: Request, today: Date) -> Line {
   claim if succeeds {
-    result.species == name and is_best(result, share, catalog, request, today)
+    result.species == name
+      and is_asked_for(request, share, result.live_seeds)
+      and is_best(result, catalog, today)
   }
 
   claim if fails :unknown_species(named) { named == name and not catalog.species.has(name) }

@@ -29,9 +29,7 @@ spec fn are_whole_stocks(lots: [ShortLot], species: Species, today: Date) -> Boo
 }
 
 spec fn can_take(species: Species, lot: Lot, weight: Stock, today: Date) -> Bool {
-  can_be_sold(lot, today)
-    and is_in_stock(lot, weight.units)
-    and weight.units % species.increment_grams.units == 0
+  can_be_sold(lot, today) and can_weigh_out(lot, weight, species.increment_grams)
 }
 
 spec fn can_take_all(species: Species, weights: [Stock], today: Date) -> Bool {
@@ -202,10 +200,9 @@ proof fn offers_fill(
   claim are_just_enough(used, species, seeds)
   claim are_in_order(used, species)
   claim used.all(offer => is_sound(offer, species, today))
-  claim plan.cost.units == used.sum(offer => offer.cost.units)
+  claim plan.cost.units == cost_of(used)
   claim every index, offer in used { species.lots.find(offer.lot) == plan.picks[index].position }
 
   lots_differ(species)
-  prove used.sum(offer => live_in(offer.lot, offer.weight.units))
-    == live_picked(species, plan.picks)
+  prove live_of(used) == live_picked(species, plan.picks)
 }

@@ -5,18 +5,19 @@ part plan_facts
 import time { Date }
 import ./catalog { Lot, Species }
 import ./offers {
-  Offer, Pick, are_in_order, are_just_enough, cheapest, costs_at_least, covers, fills, is_no_better,
-  is_priced, is_sound, wins_ties,
+  Offer, Pick, are_enough, are_in_order, are_just_enough, cheapest, cost_of, costs_at_least, covers,
+  fills, is_no_better, is_priced, is_sound, live_of, wins_ties,
 }
 import ./prices { cents_for }
 import ./stock {
-  can_be_sold, counted_stock, has_enough, is_in_stock, live_in, live_on_hand, lot_value,
+  can_be_sold, can_weigh_out, counted_stock, has_enough, live_in, live_on_hand, lot_value,
   never_runs_out, sellable, stock_value,
 }
 import ./units { Grams, Money, Price, SeedCount, Stock, Weight }
 import ./weighing { LivePart, LiveWeight, least_left, live_weight_of, supplies }
 
-// Whether the offers fill the need, for a total of `cents` that no single lot would beat.
+// It's `are_enough`, for offers that have no increment to spare and win their ties. Only a species
+// with a stock figure is split.
 pub spec fn is_good_fill(
   offers: [Offer],
   cents: Int,
@@ -24,11 +25,8 @@ pub spec fn is_good_fill(
   seeds: Int,
   today: Date,
 ) -> Bool {
-  are_just_enough(offers, species, seeds)
-    and are_in_order(offers, species)
-    and offers.all(offer => is_sound(offer, species, today))
-    and cents == offers.sum(offer => offer.cost.units)
-    and costs_at_least(cents, species, seeds, today)
+  are_enough(offers, cents, species, seeds, today)
+    and are_just_enough(offers, species, seeds)
     and wins_ties(offers, cents, species, seeds, today)
     and (offers.size == 1 or species.lots.any(lot => lot.stock_grams is not none))
 }

@@ -4,12 +4,16 @@ part row_facts
 import unicode
 import ./catalog { Name }
 import ./label { Ingredient, Label }
-import ./offers { Offer }
+import ./offers { Offer, cost_of, weight_of }
 import ./units { Area, Grams, Money, Price, SeedCount }
 
 // One species of the mix: the live seeds that were asked for, and how they're supplied. There's an
 // offer for each lot that's used, in the catalog's order, and `cost` is their total.
 pub data Line { species: Name, live_seeds: SeedCount, offers: List<Offer>, cost: Price }
+
+// The lines' total milligrams and cents.
+pub spec fn net_weight_of(lines: [Line]) -> Int { lines.sum(line => weight_of(line.offers)) }
+pub spec fn seed_cost_of(lines: [Line]) -> Int { lines.sum(line => line.cost.units) }
 
 // `grams_added` and `money_saved` are what topping up did to the net weight and the price.
 // `grams_added` is negative if the bag got lighter.
@@ -21,10 +25,8 @@ pub type Quote {
   pub readonly grams_added: Grams = 0,
   pub readonly money_saved: Money = 0,
 }
-  claim @price.units == @lines.sum(line => line.cost.units) + @blending_fee.units
-  claim every line in @lines {
-    line.cost.units == line.offers.sum(offer => offer.cost.units)
-  }
+  claim @price.units == seed_cost_of(@lines) + @blending_fee.units
+  claim every line in @lines { line.cost.units == cost_of(line.offers) }
 
   // The label lists just what's charged for.
   claim @label.ingredients == @lines.flat_map(line => charged_for(line))
@@ -57,8 +59,8 @@ fn ingredients_of(lines: [Line]) -> List<Ingredient> {
 
 // Whether the price or the net weight of these lines doesn't fit in 64 bits.
 pub spec fn is_bag_too_large(lines: [Line], blending_fee: Price) -> Bool {
-  lines.sum(line => line.cost.units) + blending_fee.units > Int.max_value()
-    or lines.sum(line => line.offers.sum(offer => offer.weight.units)) > Int.max_value()
+  seed_cost_of(lines) + blending_fee.units > Int.max_value()
+    or net_weight_of(lines) > Int.max_value()
 }
 
 // Returns none if the price or the net weight is too large.
@@ -69,8 +71,7 @@ internal fn Quote.of(take lines: List<Line>, blending_fee: Price, square_meters:
     priced.lines == old lines
       and priced.blending_fee == blending_fee
       and priced.label.square_meters == square_meters
-      and priced.label.net_weight.units
-        == priced.lines.sum(line => line.offers.sum(offer => offer.weight.units))
+      and priced.label.net_weight.units == net_weight_of(priced.lines)
       and priced.grams_added == 0
       and priced.money_saved == 0
   }

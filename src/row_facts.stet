@@ -8,13 +8,13 @@ pub spec fn are_few_rows(lines: [Line]) -> Bool {
 
 pub spec fn are_whole_lines(lines: [Line]) -> Bool {
   lines.size > 0 and every line in lines {
-    line.offers.size > 0 and line.cost.units == line.offers.sum(offer => offer.cost.units)
+    line.offers.size > 0 and line.cost.units == cost_of(line.offers)
   }
 }
 
 proof fn net_weight_by_lines(lines: [Line]) {
   claim lines.flat_map(line => charged_for(line)).sum(item => item.weight.units)
-    == lines.sum(line => line.offers.sum(offer => offer.weight.units))
+    == net_weight_of(lines)
 
   if lines.size > 0 { net_weight_by_lines(lines[..lines.size - 1]) }
 }

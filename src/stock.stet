@@ -20,6 +20,11 @@ pub spec fn is_in_stock(lot: Lot, milligrams: Int) -> Bool {
   milligrams <= stock.units
 }
 
+// Whether the amount is a whole number of increments, and the lot has that much.
+pub spec fn can_weigh_out(lot: Lot, amount: Stock, increment: Weight) -> Bool {
+  amount.units % increment.units == 0 and is_in_stock(lot, amount.units)
+}
+
 // The milligrams in the whole increments of the lot's stock, if it has a figure and can be sold.
 pub spec fn counted_stock(species: Species, lot: Lot, today: Date) -> Int {
   stock = lot.stock_grams else return 0

@@ -3,13 +3,12 @@
 import time { Date }
 import ./catalog { Catalog, Lot, Species }
 import ./mix_rules { is_best_mix }
-import ./offers { Offer, are_just_enough }
+import ./offers { Offer, are_just_enough, live_of }
 import ./prices { cents_for }
-import ./quotes { Line, Quote }
+import ./quotes { Line, Quote, net_weight_of }
 import ./request { Request }
 import ../seedmix { quote }
-import ./stock { live_in }
-import ./top_ups { can_weigh_out, live_of }
+import ./stock { can_weigh_out, live_in }
 import ./units { Stock, Weight }
 import ./weighing { supplies }
 
@@ -67,8 +66,7 @@ pub spec fn is_raised_bag(lines: [Line], plain: [Line], catalog: Catalog) -> Boo
 // Whether the net weight wouldn't fit in 64 bits, with every row raised.
 spec fn is_too_heavy_to_raise(plain: [Line], catalog: Catalog) -> Bool {
   any lines: List<Line> {
-    is_raised_bag(lines, plain, catalog)
-      and lines.sum(line => line.offers.sum(offer => offer.weight.units)) > Int.max_value()
+    is_raised_bag(lines, plain, catalog) and net_weight_of(lines) > Int.max_value()
   }
 }
 

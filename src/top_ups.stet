@@ -3,10 +3,12 @@
 import time { Date }
 import ./catalog { Catalog, Lot, Species }
 import ./mix_rules { is_supplied }
-import ./offers { Offer, are_enough, are_in_order }
+import ./offers { Offer, are_enough, are_in_order, cost_of, is_charged, live_of, weight_of }
 import ./prices { cents_at, cents_for }
-import ./quotes { Line, Quote, are_few_rows, are_whole_lines, is_bag_too_large }
-import ./stock { is_in_stock, live_in }
+import ./quotes {
+  Line, Quote, are_few_rows, are_whole_lines, is_bag_too_large, net_weight_of, seed_cost_of,
+}
+import ./stock { can_weigh_out, live_in }
 import ./top_up_rules {
   has_no_cheaper_cut, has_no_cheaper_raise, has_nothing_to_cut, is_cheapest_from,
   is_cheapest_within, is_raised_bag, is_raised_line, is_topped_up, is_unchanged_or_cut,
@@ -14,23 +16,6 @@ import ./top_up_rules {
 }
 import ./units { Grams, Money, SeedCount, Weight }
 import ./weighing { least_left, live_weight_of, supplies }
-
-pub spec fn live_of(offers: [Offer]) -> Int {
-  offers.sum(offer => live_in(offer.lot, offer.weight.units))
-}
-
-spec fn cost_of(offers: [Offer]) -> Int { offers.sum(offer => offer.cost.units) }
-pub spec fn weight_of(offers: [Offer]) -> Int { offers.sum(offer => offer.weight.units) }
-
-pub spec fn can_weigh_out(lot: Lot, weight: Weight, increment: Weight) -> Bool {
-  weight.units % increment.units == 0 and is_in_stock(lot, weight.units)
-}
-
-spec fn is_charged(offer: Offer, increment: Weight) -> Bool {
-  can_weigh_out(offer.lot, offer.weight, increment)
-    and offer.per_kg == offer.lot.price.rate_for(offer.weight)
-    and offer.cost.units == cents_for(offer.lot.price, offer.weight)
-}
 
 // Returns the least weighable amount of the lot that reaches `target`, or none if that isn't in
 // stock or is too large for Grams.
@@ -207,9 +192,8 @@ fn raise_line(line: Line, species: Species, today: ProofOnly<Date>) -> Line {
   claim is_raised_line(result, line, species) and line_only_saves(result, line)
 
   raised = line.offers.map(offer => raise_offer(offer, species.increment_grams))
-  prove raised.sum(offer => offer.cost.units) <= line.offers.sum(offer => offer.cost.units)
-  prove raised.sum(offer => live_in(offer.lot, offer.weight.units))
-    >= line.offers.sum(offer => live_in(offer.lot, offer.weight.units))
+  prove cost_of(raised) <= cost_of(line.offers)
+  prove live_of(raised) >= live_of(line.offers)
   cost = Money.units(raised.sum(offer => offer.cost.units))
   Line { species: line.species, live_seeds: line.live_seeds, offers: raised, cost }
 }
@@ -228,7 +212,7 @@ fn cut_line(line: Line, species: Species, today: ProofOnly<Date>) -> Line {
     and weight_of(result.offers) <= weight_of(line.offers)
 
   kept = cut_offers(line.offers, species, line.live_seeds)
-  prove kept.sum(offer => offer.cost.units) <= line.cost.units
+  prove cost_of(kept) <= line.cost.units
   cost = Money.units(kept.sum(offer => offer.cost.units))
   Line { species: line.species, live_seeds: line.live_seeds, offers: kept, cost }
 }
@@ -237,12 +221,11 @@ fn cut_line(line: Line, species: Species, today: ProofOnly<Date>) -> Line {
 fn is_too_heavy(lines: [Line]) -> Bool {
   proved require are_few_rows(lines)
   claim never panics
-  claim result == (lines.sum(line => weight_of(line.offers)) > Int.max_value())
+  claim result == (net_weight_of(lines) > Int.max_value())
 
   var milligrams = i128(0)
   for index, line in lines {
-    invariant milligrams == lines[..index].sum(done => weight_of(done.offers))
-      and 0 <= milligrams <= index * (1 << 95)
+    invariant milligrams == net_weight_of(lines[..index]) and 0 <= milligrams <= index * (1 << 95)
 
     proof sum_bounds(line.offers, offer => offer.weight.units, 0, Int.max_value())
     milligrams += line.offers.sum(offer => i128(offer.weight.units))
@@ -299,8 +282,8 @@ pub fn top_up(plain: Quote, catalog: Catalog, today: ProofOnly<Date>) -> Quote {
     raised_and_cut(line, raised[index], plain.lines[index], catalog.species[line.species])
   }
 
-  prove lines.sum(line => weight_of(line.offers)) <= raised.sum(line => weight_of(line.offers))
-  prove lines.sum(line => line.cost.units) <= plain.lines.sum(line => line.cost.units)
+  prove net_weight_of(lines) <= net_weight_of(raised)
+  prove seed_cost_of(lines) <= seed_cost_of(plain.lines)
   prove are_few_rows(lines) and are_whole_lines(lines)
 
   // So the `else` is never taken. If it panics, no proof is found that `quote` returns.
