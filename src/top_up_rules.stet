@@ -32,13 +32,16 @@ pub proof fn topping_up_only_saves(catalog: Catalog, request: Request, today: Da
 pub spec fn is_topped_up(topped_up: Quote, plain: Quote, catalog: Catalog) -> Bool {
   topped_up.grams_added.units == topped_up.label.net_weight.units - plain.label.net_weight.units
     and topped_up.money_saved.units == plain.price.units - topped_up.price.units
-    and topped_up.lines.size == plain.lines.size
-    and (every index, line in topped_up.lines { line_only_saves(line, plain.lines[index]) })
+    and bag_only_saves(topped_up.lines, plain.lines)
     and (has_nothing_to_raise(topped_up.lines, plain.lines, catalog)
       or (topped_up == plain and is_too_heavy_to_raise(plain.lines, catalog)))
 }
 
 // The rules for a whole bag.
+
+pub spec fn bag_only_saves(lines: [Line], plain: [Line]) -> Bool {
+  lines.size == plain.size and every index, line in lines { line_only_saves(line, plain[index]) }
+}
 
 // Whether no row of the bag would cost less at a weight from its plain one up.
 pub spec fn has_nothing_to_raise(lines: [Line], plain: [Line], catalog: Catalog) -> Bool {
@@ -189,11 +192,4 @@ pub proof fn plain_bag_has_nothing_to_cut(
       just_enough_has_no_cut(line.offers, species, line.live_seeds)
     }
   }
-}
-
-pub proof fn raised_and_cut(line: Line, raised: Line, plain: Line, species: Species) {
-  require is_raised_line(raised, plain, species),
-    line_only_saves(raised, plain),
-    line_only_saves(line, raised)
-  claim line_only_saves(line, plain) and has_no_cheaper_raise(line, plain, species)
 }

@@ -1,20 +1,22 @@
 // Raises the weight of a lot to one of its quantity breaks, where more seed costs less, and then
 // cuts the seed that the species no longer needs.
+part top_up_facts
+
 import time { Date }
 import ./catalog { Catalog, Lot, Species }
 import ./mix_rules { is_supplied }
-import ./offers { Offer, are_enough, are_in_order, cost_of, is_charged, live_of, weight_of }
+import ./offers { Offer, are_in_order, cost_of, is_charged, live_of, weight_of }
 import ./prices { cents_at, cents_for }
 import ./quotes {
   Line, Quote, are_few_rows, are_whole_lines, is_bag_too_large, net_weight_of, seed_cost_of,
 }
 import ./stock { can_weigh_out, live_in }
 import ./top_up_rules {
-  has_no_cheaper_cut, has_no_cheaper_raise, has_nothing_to_cut, is_cheapest_from,
-  is_cheapest_within, is_raised_bag, is_raised_line, is_topped_up, is_unchanged_or_cut,
-  is_unchanged_or_raised, line_only_saves, offer_only_saves, raised_and_cut,
+  bag_only_saves, has_no_cheaper_cut, has_no_cheaper_raise, has_nothing_to_cut,
+  has_nothing_to_raise, is_cheapest_from, is_cheapest_within, is_raised_bag, is_raised_line,
+  is_topped_up, is_unchanged_or_cut, is_unchanged_or_raised, line_only_saves, offer_only_saves,
 }
-import ./units { Grams, Money, SeedCount, Weight }
+import ./units { Grams, Money, Price, SeedCount, Weight }
 import ./weighing { least_left, live_weight_of, supplies }
 
 // Returns the least weighable amount of the lot that reaches `target`, or none if that isn't in
@@ -185,36 +187,56 @@ fn cut_offers(offers: [Offer], species: Species, seeds: SeedCount) -> List<Offer
   kept
 }
 
-fn raise_line(line: Line, species: Species, today: ProofOnly<Date>) -> Line {
-  proved require are_enough(line.offers, line.cost.units, species, line.live_seeds, today)
+// If this is merged into its callers, no proof is found that `quote` returns.
+fn total_cost(offers: [Offer]) -> Price {
+  proved require cost_of(offers) <= Int.max_value()
   claim never panics
-  claim are_enough(result.offers, result.cost.units, species, line.live_seeds, today)
-  claim is_raised_line(result, line, species) and line_only_saves(result, line)
+  claim result.units == cost_of(offers)
 
-  raised = line.offers.map(offer => raise_offer(offer, species.increment_grams))
-  prove cost_of(raised) <= cost_of(line.offers)
-  prove live_of(raised) >= live_of(line.offers)
-  cost = Money.units(raised.sum(offer => offer.cost.units))
-  Line { species: line.species, live_seeds: line.live_seeds, offers: raised, cost }
+  Money.units(offers.sum(offer => offer.cost.units))
 }
 
-fn cut_line(line: Line, species: Species, today: ProofOnly<Date>) -> Line {
-  proved require line.offers.size <= 1 << 32
-  proved require line.offers.all(
-    offer => is_cheapest_from(offer.weight, offer, species.increment_grams)
-  )
-  proved require are_enough(line.offers, line.cost.units, species, line.live_seeds, today)
+fn raise_line(plain: Line, catalog: Catalog, today: ProofOnly<Date>) -> Line {
+  proved require is_supplied(plain, catalog, today)
   claim never panics
-  claim are_enough(result.offers, result.cost.units, species, line.live_seeds, today)
-  claim has_no_cheaper_cut(result.offers, species, line.live_seeds)
-  claim line_only_saves(result, line)
-  claim 0 < result.offers.size <= line.offers.size
-    and weight_of(result.offers) <= weight_of(line.offers)
+  claim is_ready_to_cut(result, catalog, today) and line_only_saves(result, plain)
+  claim is_raised_line(result, plain, catalog.species[plain.species])
 
-  kept = cut_offers(line.offers, species, line.live_seeds)
-  prove cost_of(kept) <= line.cost.units
-  cost = Money.units(kept.sum(offer => offer.cost.units))
-  Line { species: line.species, live_seeds: line.live_seeds, offers: kept, cost }
+  species = catalog.species[plain.species]
+  raised = plain.offers.map(offer => raise_offer(offer, species.increment_grams))
+  prove cost_of(raised) <= cost_of(plain.offers)
+  prove live_of(raised) >= live_of(plain.offers)
+  cost = total_cost(raised)
+  Line { species: plain.species, live_seeds: plain.live_seeds, offers: raised, cost }
+}
+
+fn raise_bag(plain: [Line], catalog: Catalog, today: ProofOnly<Date>) -> List<Line> {
+  proved require are_few_rows(plain) and plain.all(line => is_supplied(line, catalog, today))
+  claim never panics
+  claim are_few_rows(result) and result.all(line => is_ready_to_cut(line, catalog, today))
+  claim is_raised_bag(result, plain, catalog) and bag_only_saves(result, plain)
+
+  plain.map(line => raise_line(line, catalog, today))
+}
+
+fn cut_line(raised: Line, catalog: Catalog, today: ProofOnly<Date>) -> Line {
+  proved require raised.offers.size <= 1 << 32 and is_ready_to_cut(raised, catalog, today)
+  claim never panics
+  claim is_supplied(result, catalog, today) and is_cut_line(result, raised, catalog)
+
+  kept = cut_offers(raised.offers, catalog.species[raised.species], raised.live_seeds)
+  prove cost_of(kept) <= raised.cost.units
+  cost = total_cost(kept)
+  Line { species: raised.species, live_seeds: raised.live_seeds, offers: kept, cost }
+}
+
+fn cut_bag(raised: [Line], catalog: Catalog, today: ProofOnly<Date>) -> List<Line> {
+  proved require are_few_rows(raised) and raised.all(line => is_ready_to_cut(line, catalog, today))
+  claim never panics
+  claim result.all(line => is_supplied(line, catalog, today))
+    and is_cut_bag(result, raised, catalog)
+
+  raised.map(line => cut_line(line, catalog, today))
 }
 
 // Whether the net weight wouldn't fit in Grams.
@@ -249,45 +271,13 @@ pub fn top_up(plain: Quote, catalog: Catalog, today: ProofOnly<Date>) -> Quote {
   claim result.blending_fee == plain.blending_fee
     and result.label.square_meters == plain.label.square_meters
 
-  raised = plain.lines.map(line => raise_line(line, catalog.species[line.species], today))
-  prove is_raised_bag(raised, plain.lines, catalog)
-  prove every line in plain.lines { line_only_saves(line, line) }
-  prove are_few_rows(raised)
+  raised = raise_bag(plain.lines, catalog, today)
   if is_too_heavy(raised) { return plain }
-
-  prove every line in raised {
-    catalog.species.has(line.species)
-      and line.offers.size <= 1 << 32
-      and line.offers.all(
-        offer => is_cheapest_from(
-          offer.weight,
-          offer,
-          catalog.species[line.species].increment_grams,
-        )
-      )
-      and are_enough(
-        line.offers,
-        line.cost.units,
-        catalog.species[line.species],
-        line.live_seeds,
-        today,
-      )
-  }
-
-  lines = raised.map(line => cut_line(line, catalog.species[line.species], today))
-  prove every index, line in lines {
-    line_only_saves(line, plain.lines[index])
-      and has_no_cheaper_raise(line, plain.lines[index], catalog.species[line.species])
-  } by {
-    raised_and_cut(line, raised[index], plain.lines[index], catalog.species[line.species])
-  }
-
-  prove net_weight_of(lines) <= net_weight_of(raised)
-  prove seed_cost_of(lines) <= seed_cost_of(plain.lines)
-  prove are_few_rows(lines) and are_whole_lines(lines)
+  lines = cut_bag(raised, catalog, today)
+  proof cut_bag_keeps_the_rules(lines, raised, plain.lines, catalog)
+  proof cut_bag_fits(lines, raised, plain, catalog, today)
 
   // So the `else` is never taken. If it panics, no proof is found that `quote` returns.
-  prove not is_bag_too_large(lines, catalog.blending_fee)
-  cheaper = Quote.of(lines, catalog.blending_fee, plain.label.square_meters) else return plain
-  cheaper.compared_with(plain)
+  topped_up = Quote.of(lines, catalog.blending_fee, plain.label.square_meters) else return plain
+  topped_up.compared_with(plain)
 }
