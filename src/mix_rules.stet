@@ -3,7 +3,7 @@ import time { Date }
 import ./catalog { Catalog }
 import ./offers { are_enough }
 import ./plans { is_good_fill }
-import ./quotes { Line, are_few_rows }
+import ./quotes { Line, are_few_rows, most_lots, most_species }
 import ./request { Request, is_asked_for }
 
 // Whether there's a line for each requested species, in the request's order, and each supplies its
@@ -43,8 +43,8 @@ pub proof fn rows_are_few(lines: [Line], catalog: Catalog, request: Request, tod
   require is_supplied_mix(lines, catalog, request, today)
   claim are_few_rows(lines)
 
-  prove lines.size <= 10_000
-  prove every line in lines { line.offers.size <= 1 << 32 } by {
+  prove lines.size <= most_species
+  prove every line in lines { line.offers.size <= most_lots } by {
     if catalog.species.get(line.species) is some(species) {
       pigeonhole_in_range(
         line.offers,

@@ -5,7 +5,7 @@ import ./catalog { Catalog, Lot, Species }
 import ./mix_rules { is_best_mix }
 import ./offers { Offer, are_just_enough, cost_of, fills, is_sound, live_of, weight_of }
 import ./prices { cents_for }
-import ./quotes { Line, is_bag_too_large }
+import ./quotes { Line, is_bag_too_large, most_species }
 import ./refusals { is_share_too_large, is_too_large, is_unavailable }
 import ./request { Request, Share, is_asked_for }
 import ../seedmix { quote }
@@ -146,7 +146,7 @@ proof fn bag_fits(lines: [Line], catalog: Catalog, request: Request, today: Date
   claim not is_bag_too_large(lines, catalog.blending_fee)
 
   // Each share is at least 0.01%, which limits how many lines there are to add up.
-  prove lines.size <= 10_000
+  prove lines.size <= most_species
 
   prove every line in lines {
     0 <= weight_of(line.offers) <= most_milligrams and line.cost.units <= most_cents

@@ -31,6 +31,9 @@ pub type Quote {
   // The label lists just what's charged for.
   claim @label.ingredients == @lines.flat_map(line => charged_for(line))
 
+  // It's the difference of two weights, so the bill can take its absolute value.
+  claim @grams_added.units > Int.min_value()
+
 pub spec fn charged_for(line: Line) -> List<Ingredient> {
   line.offers.map(offer => Ingredient {
     species: line.species,
@@ -51,7 +54,7 @@ fn Line.ingredients(self) -> List<Ingredient> {
 
 fn ingredients_of(lines: [Line]) -> List<Ingredient> {
   // This is `are_few_rows`, which has to be written out to show that the list has room.
-  proved require lines.size <= 10_000 and lines.all(line => line.offers.size <= 1 << 32)
+  proved require lines.size <= most_species and lines.all(line => line.offers.size <= most_lots)
   claim result == lines.flat_map(line => charged_for(line))
 
   lines.flat_map(line => line.ingredients())
@@ -85,6 +88,8 @@ internal fn Quote.of(take lines: List<Line>, blending_fee: Price, square_meters:
 
 // Records how this topped-up bag differs from the plain one.
 internal fn Quote.compared_with(take self, plain: Quote) -> Quote {
+  proved require 0 <= @price <= plain.price
+
   grams_added = @label.net_weight - plain.label.net_weight
   money_saved = plain.price - @price
   Quote { ..self, grams_added, money_saved }
@@ -107,5 +112,5 @@ pub fn Quote.bill(self) -> Text {
   columns = unicode.format_table(rows, [:left, :right, :right, :right, :right])
   if @money_saved == 0 { return columns }
   verb = if @grams_added < 0 { "removes" } else { "adds" }
-  "{columns}Topping up {verb} {"{@grams_added}".trim_prefix("-")} g and saves {@money_saved}\n"
+  "{columns}Topping up {verb} {@grams_added.abs()} g and saves {@money_saved}\n"
 }

@@ -1,9 +1,15 @@
 // What it takes to show that a quote's rows can be put on a label. None of this runs.
 part of quotes
 
-// A share is at least 0.01%, and a species' lots fit in a Set. So a List has room for every row.
+// A share is at least 0.01%.
+pub const most_species = 10_000
+
+// A species' lots are checked for repeats in a Set, which can't hold more than this.
+pub const most_lots = 1 << 32
+
+// Within these limits, a List has room for every row.
 pub spec fn are_few_rows(lines: [Line]) -> Bool {
-  lines.size <= 10_000 and lines.all(line => line.offers.size <= 1 << 32)
+  lines.size <= most_species and lines.all(line => line.offers.size <= most_lots)
 }
 
 pub spec fn are_whole_lines(lines: [Line]) -> Bool {

@@ -1,6 +1,11 @@
 // The terms and lemmas that only the proofs in top_ups.stet use. None of this runs.
 part of top_ups
 
+// These limits show that a bag's milligrams and a line's live weight fit in an i128.
+const most_milligrams_in_a_line = i128(Int.max_value()) * most_lots
+const most_live_in_a_row = i128(Int.max_value()) * wholly_live
+const most_live_in_a_line = most_live_in_a_row * most_lots
+
 // Whether the line holds its seeds, and no row would cost less if it were heavier.
 spec fn is_ready_to_cut(line: Line, catalog: Catalog, today: Date) -> Bool {
   species = catalog.species.get(line.species) else return false
@@ -52,7 +57,7 @@ proof fn cut_bag_fits(lines: [Line], raised: [Line], plain: Quote, catalog: Cata
   require plain.blending_fee == catalog.blending_fee
   claim are_few_rows(lines) and are_whole_lines(lines)
   claim not is_bag_too_large(lines, catalog.blending_fee)
+  claim 0 <= seed_cost_of(lines) <= seed_cost_of(plain.lines)
 
   prove net_weight_of(lines) <= net_weight_of(raised)
-  prove seed_cost_of(lines) <= seed_cost_of(plain.lines)
 }

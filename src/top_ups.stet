@@ -8,7 +8,8 @@ import ./mix_rules { is_supplied }
 import ./offers { Offer, are_in_order, cost_of, is_charged, live_of, weight_of }
 import ./prices { cents_at, cents_for }
 import ./quotes {
-  Line, Quote, are_few_rows, are_whole_lines, is_bag_too_large, net_weight_of, seed_cost_of,
+  Line, Quote, are_few_rows, are_whole_lines, is_bag_too_large, most_lots, net_weight_of,
+  seed_cost_of,
 }
 import ./stock { can_weigh_out, live_in }
 import ./top_up_rules {
@@ -17,7 +18,7 @@ import ./top_up_rules {
   is_topped_up, is_unchanged_or_cut, is_unchanged_or_raised, line_only_saves, offer_only_saves,
 }
 import ./units { Grams, Money, Price, SeedCount, Weight }
-import ./weighing { least_left, live_weight_of, supplies }
+import ./weighing { least_left, live_weight_of, supplies, wholly_live }
 
 // Returns the least weighable amount of the lot that reaches `target`, or none if that isn't in
 // stock or is too large for Grams.
@@ -124,25 +125,18 @@ fn cut_offer(offer: Offer, increment: Weight, spare: i128) -> Offer? {
   if least == offer.weight { offer } else { cheapest_from(least, offer, increment) }
 }
 
-// With `sum` in place of the loop, the proof that `quote` returns is only sometimes found.
 fn total_live_weight(offers: [Offer]) -> i128 {
-  proved require offers.size <= 1 << 32
+  proved require offers.size <= most_lots
   claim never panics
-  claim result == live_of(offers) and 0 <= result <= 1 << 122
+  claim result == live_of(offers) and 0 <= result <= most_live_in_a_line
 
-  var live = i128(0)
-  for index, offer in offers {
-    invariant live == live_of(offers[..index]) and 0 <= live <= index * (1 << 90)
-
-    live += offer.live_weight()
-  }
-
-  live
+  proof sum_bounds(offers, offer => live_in(offer.lot, offer.weight.units), 0, most_live_in_a_row)
+  offers.sum(offer => i128(offer.live_weight()))
 }
 
 // Cuts each of a species' raised offers in turn, from the last to the first.
 fn cut_offers(offers: [Offer], species: Species, seeds: SeedCount) -> List<Offer> {
-  proved require offers.size <= 1 << 32 and are_in_order(offers, species)
+  proved require offers.size <= most_lots and are_in_order(offers, species)
   proved require supplies(live_of(offers), species.seeds_per_gram, seeds)
   proved require every offer in offers {
     offer.lot.live_part() > 0
@@ -164,7 +158,7 @@ fn cut_offers(offers: [Offer], species: Species, seeds: SeedCount) -> List<Offer
   wanted = live_weight_of(seeds, species.seeds_per_gram)
   var spare = total_live_weight(offers) - wanted, kept = List<Offer>()
   for index, offer in reverse offers {
-    invariant 0 <= spare <= 1 << 122 and kept.size <= offers.size - index
+    invariant 0 <= spare <= most_live_in_a_line and kept.size <= offers.size - index
     invariant spare == live_of(offers[..index]) + live_of(kept) - wanted
     invariant kept.reversed() == offers[index..] or cost_of(kept) < cost_of(offers[index..])
     invariant weight_of(kept) <= weight_of(offers[index..])
@@ -220,7 +214,7 @@ fn raise_bag(plain: [Line], catalog: Catalog, today: ProofOnly<Date>) -> List<Li
 }
 
 fn cut_line(raised: Line, catalog: Catalog, today: ProofOnly<Date>) -> Line {
-  proved require raised.offers.size <= 1 << 32 and is_ready_to_cut(raised, catalog, today)
+  proved require raised.offers.size <= most_lots and is_ready_to_cut(raised, catalog, today)
   claim never panics
   claim is_supplied(result, catalog, today) and is_cut_line(result, raised, catalog)
 
@@ -245,9 +239,11 @@ fn is_too_heavy(lines: [Line]) -> Bool {
   claim never panics
   claim result == (net_weight_of(lines) > Int.max_value())
 
+  // With `sum` in place of the loop, no proof is found that the total stays within an i128.
   var milligrams = i128(0)
   for index, line in lines {
-    invariant milligrams == net_weight_of(lines[..index]) and 0 <= milligrams <= index * (1 << 95)
+    invariant milligrams == net_weight_of(lines[..index])
+      and 0 <= milligrams <= index * most_milligrams_in_a_line
 
     proof sum_bounds(line.offers, offer => offer.weight.units, 0, Int.max_value())
     milligrams += line.offers.sum(offer => i128(offer.weight.units))
@@ -276,8 +272,7 @@ pub fn top_up(plain: Quote, catalog: Catalog, today: ProofOnly<Date>) -> Quote {
   lines = cut_bag(raised, catalog, today)
   proof cut_bag_keeps_the_rules(lines, raised, plain.lines, catalog)
   proof cut_bag_fits(lines, raised, plain, catalog, today)
-
-  // So the `else` is never taken. If it panics, no proof is found that `quote` returns.
-  topped_up = Quote.of(lines, catalog.blending_fee, plain.label.square_meters) else return plain
+  topped_up = Quote.of(lines, catalog.blending_fee, plain.label.square_meters)
+    else panic("it's no heavier than the raised bag, and no dearer than the plain one")
   topped_up.compared_with(plain)
 }

@@ -3,7 +3,9 @@ import ./units { Grams, SeedCount, SeedsPerGram, Stock, Weight }
 
 // The part of bulk seed's weight that's pure, living seed. It's purity × germination, each in
 // hundredths of a percent.
-pub type LivePart = Int where 0 <= it <= 100_000_000
+pub type LivePart = Int where 0 <= it <= wholly_live
+
+pub const wholly_live = 10_000 * 10_000
 
 // A weight of pure, living seed, as milligrams × LivePart. Nothing is rounded in that, so the live
 // seed of several lots can be added up exactly. The limit is above what any SeedCount takes.
