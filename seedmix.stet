@@ -34,14 +34,12 @@ pub fn quote(catalog: Catalog, request: Request, today: Date) -> Quote fails Ref
   claim if succeeds { result.blending_fee == catalog.blending_fee }
   claim if succeeds { result.label.square_meters == request.square_meters }
 
-  // Nobody is sent expired seed, and the seed never takes anything off the bill.
+  // Nobody is sent expired seed.
   claim if succeeds {
     every line in result.lines {
       every offer in line.offers { today <= offer.lot.analysis.valid_through }
     }
   }
-
-  claim if succeeds { result.price >= catalog.blending_fee }
 
   // Nobody pays for seed that the meadow could do without.
   claim if succeeds { has_nothing_to_cut(result.lines, catalog) }

@@ -4,7 +4,7 @@ import ./catalog { Catalog, Name }
 import ./mix_rules { is_best, is_best_mix, rows_are_few }
 import ./plans
 import ./quotes { Line, Quote, are_few_rows, are_whole_lines }
-import ./refusals { Refusal, is_share_too_large, is_too_large, is_unavailable }
+import ./refusals { Refusal, is_share_too_large, is_true_reason, is_unavailable }
 import ./request { Request, Share, is_asked_for }
 import ./stock { falls_short }
 
@@ -49,7 +49,7 @@ fn line_for(name: Name, share: Share, catalog: Catalog, request: Request, today:
 fn lines_for(catalog: Catalog, request: Request, today: Date) -> List<Line> {
   claim if succeeds { is_best_mix(result, catalog, request, today) }
   claim if succeeds { are_few_rows(result) and are_whole_lines(result) }
-  claim if fails :unknown_species(name) { request.mix.has(name) and not catalog.species.has(name) }
+  claim if fails refusal { is_true_reason(refusal, catalog, request, today) }
 
   lines = request.mix.keys().map(name => line_for(name, request.mix[name], catalog, request, today))
   proof rows_are_few(lines, catalog, request, today)
@@ -66,22 +66,7 @@ pub fn plain_quote(catalog: Catalog, request: Request, today: Date) -> Quote fai
   claim if succeeds { result.grams_added == 0 and result.money_saved == 0 }
 
   // A mix is refused only for a true reason, so one that can be supplied gets a price.
-  claim if fails :unknown_species(name) { request.mix.has(name) and not catalog.species.has(name) }
-  claim if fails :no_usable_lot(name) {
-    request.mix.has(name)
-      and catalog.species.get(name) is some(species)
-      and is_unavailable(species, today)
-  }
-
-  claim if fails :not_enough(name, wanted, on_hand) {
-    request.mix.get(name) is some(share)
-      and is_asked_for(request, share, wanted)
-      and catalog.species.get(name) is some(species)
-      and not is_unavailable(species, today)
-      and falls_short(species, wanted, on_hand, today)
-  }
-
-  claim if fails :too_large { is_too_large(catalog, request, today) }
+  claim if fails refusal { is_true_reason(refusal, catalog, request, today) }
 
   lines = lines_for(catalog, request, today)
   Quote.of(lines, catalog.blending_fee, request.square_meters) else fail Refusal.too_large

@@ -5,7 +5,7 @@ import ./mix_rules { is_best_mix }
 import ./plans { is_too_large_to_fill }
 import ./quotes { Line, is_bag_too_large }
 import ./request { Request, Share, is_asked_for }
-import ./stock { has_enough }
+import ./stock { falls_short, has_enough }
 import ./units { SeedCount }
 
 pub type Refusal =
@@ -23,6 +23,26 @@ pub Refusal is Shown {
         "not enough {name} in stock: {wanted} live seeds wanted, {on_hand} on hand"
       :too_large => "the mix is too large to count, weigh or price"
     }
+  }
+}
+
+pub spec fn is_true_reason(
+  refusal: Refusal,
+  catalog: Catalog,
+  request: Request,
+  today: Date,
+) -> Bool {
+  match refusal {
+    :unknown_species(name) => request.mix.has(name) and not catalog.species.has(name)
+    :no_usable_lot(name) => request.mix.has(name)
+      and catalog.species.get(name) is some(species)
+      and is_unavailable(species, today)
+    :not_enough(name, wanted, on_hand) => request.mix.get(name) is some(share)
+      and is_asked_for(request, share, wanted)
+      and catalog.species.get(name) is some(species)
+      and not is_unavailable(species, today)
+      and falls_short(species, wanted, on_hand, today)
+    :too_large => is_too_large(catalog, request, today)
   }
 }
 
