@@ -54,6 +54,11 @@ pub Catalog is Json { is_saved = true }
 pub data Species { seeds_per_gram: SeedsPerGram, increment_grams: Weight, lots: List<Lot> }
   where are_distinct(lots.map(lot => lot.id)), "a lot is listed twice"
 
+// Whether the error is for one of the two rules above. Only its wording says so.
+internal fn is_repeat(error: json.Error) -> Bool {
+  error.reason.unquoted().ends_with("is listed twice")
+}
+
 // A lot without `stock_grams` never runs out.
 pub data Lot { id: Name, analysis: Analysis, price: PriceList, stock_grams: Stock? = none }
 

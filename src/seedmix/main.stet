@@ -1,17 +1,17 @@
 // seedmix CATALOG REQUEST [--date DATE] [--sell]
 //
-// A small command that drives the library. It exits with 1 if the mix is refused, with 2 for a
-// wrong argument or file, and with 3 if a sale couldn't be saved or output was lost.
+// A small command that drives the library. Its messages and exit codes are in problems.stet.
 import cli
 import io
-import json { Json }
+import json
 import seedmix { Catalog, Quote, Refusal, Request }
 import sockets
 import system
 import tasks
 import time { Date }
 import zone { Zone }
-import ./repeats
+import ./inputs { decode_catalog, load_catalog, load_request }
+import ./problems { Problem, report, report_interrupted_sale }
 
 // Prices a meadow seed mix, and prints its bill and its bag label.
 data Options {
@@ -25,33 +25,12 @@ Options is cli.Cli {
   catalog as "CATALOG", request as "REQUEST", date as "--date DATE", sell as "--sell"
 }
 
-type InvalidInput { message: LogLine }
-type NotSaved { message: LogLine }
-
-fn decode<T: Json + Owned>(file: cli.File, contents: [u8]) -> T {
-  json.decode_strict<T>(contents) catch e {
-    // By default the error hides the names in its path, but a species' name isn't private.
-    message: LogLine = "{file}: {e.with_logged_path("{e.path}")}"
-    if e.reason.unquoted().ends_with("is listed twice")
-        and repeats.find(contents) is some((first, second)) {
-      fail InvalidInput { message: "{message}, as {first} and {second}" }
-    }
-
-    fail InvalidInput { message }
-  }
-}
-
-fn load<T: Json + Owned>(file: cli.File) -> T {
-  contents = io.read(file.path()) catch e { fail InvalidInput { message: "{e}" } }
-  decode<T>(file, contents)
-}
-
 // Where the day comes from. A sale may wait past midnight, so it keeps this and not a date.
 type Calendar = fixed(Date) | local(Zone)
 
 fn Calendar.new(date: Date?) -> Calendar {
   if date is some(day) { return :fixed(day) }
-  :local(zone.local(system.time_zone()) catch e { fail InvalidInput { message: "{e}" } })
+  :local(zone.local(system.time_zone()) catch e { fail Problem.invalid_input("{e}") })
 }
 
 fn Calendar.today(self) -> Date {
@@ -73,20 +52,18 @@ fn record_sale(order: Order) -> Quote {
   io.update(file.path(), contents => {
     current = contents else fail io.error(file.path(), :missing)
     today = order.calendar.today()
-    sale = seedmix.sell(decode<Catalog>(file, current), order.request, today)
+    sale = seedmix.sell(decode_catalog(file, current), order.request, today)
     before = copy current
     sold = sale.quote
     concat([json.pretty(json.encode(sale.catalog)), "\n"])
   }) catch io.Error(e) {
     // A disk can fail after the new file has taken the old one's place. That isn't undone, since
     // another sale may have followed by then.
-    if before is some(bytes) and not still_holds(file, bytes) {
-      fail NotSaved { message: "the sale may have been recorded, so check the stock: {e}" }
-    }
+    if before is some(bytes) and not still_holds(file, bytes) { fail Problem.maybe_saved(e) }
 
     // A mix that's refused is refused in the same way where nothing can be saved.
     if before is none and not tasks.is_canceled() { _ = order.quote() }
-    fail NotSaved { message: "the sale couldn't be saved: {e}" }
+    fail Problem.not_saved(e)
   }
 
   sold else panic("an update that succeeds has called its closure")
@@ -97,18 +74,20 @@ fn still_holds(file: cli.File, bytes: [u8]) -> Bool {
   as_cleanup(() => io.read(file.path()) == bytes) catch _ { false }
 }
 
-// Says what became of a sale. It waits for a slow reader, where the log would give up after a
-// signal.
-fn tell(message: LogLine) { io.print_error("seedmix: {message}") }
-
 // Records the sale and says how that went, and returns the exit code.
 fn sell(order: Order) -> u8 {
-  quote = record_sale(order) catch NotSaved(unsaved) {
-    tell(unsaved.message)
-    return 3
+  quote = record_sale(order) catch Problem(problem) {
+    if problem is :invalid_input(_) { fail problem }
+    return report(problem)
   }
 
-  as_cleanup(() => print(text_of(quote), is_sold: true))
+  as_cleanup(() => print_sold(quote))
+}
+
+// Returns the exit code.
+fn print_sold(quote: Quote) -> u8 {
+  io.write_stdout(text_of(quote)) catch e { return report(:saved_but_output_lost(e)) }
+  0
 }
 
 // A signal cancels the sale's waits, but ends the program only once the outcome has been told.
@@ -117,7 +96,7 @@ fn sell_despite_signals(order: Order) -> u8 {
   (exit_code, received) = sockets.until_signal([:int, :term, :hup], forever, () => sell(order))
   if received is some(signal) and signal != :pipe {
     // Ctrl-C also ends a program that the quote is piped to.
-    if exit_code == 0 { tell("interrupted, but the sale was recorded") }
+    if exit_code == 0 { report_interrupted_sale() }
     Signals.exit_with_signal(signal)
   }
 
@@ -125,15 +104,24 @@ fn sell_despite_signals(order: Order) -> u8 {
 }
 
 // Returns the exit code.
-fn run(options: Options) -> u8 {
+fn run() -> u8 {
+  options = cli.read<Options>("seedmix", prints_help: false) catch e {
+    if e.reason is not :help { return cli.report(e) }
+    print(e.help.map(line => "{line}\n").join(""))
+    return 0
+  }
+
   order = Order {
     calendar: Calendar(options.date),
     file: options.catalog,
-    catalog: load<Catalog>(options.catalog),
-    request: load<Request>(options.request),
+    catalog: load_catalog(options.catalog),
+    request: load_request(options.request),
   }
 
-  if not options.sell { return print(text_of(order.quote())) }
+  if not options.sell {
+    print(text_of(order.quote()))
+    return 0
+  }
 
   // Only a sale whose day is already known can be refused without waiting for its turn.
   if order.calendar is :fixed(_) { _ = order.quote() }
@@ -142,30 +130,15 @@ fn run(options: Options) -> u8 {
 
 fn text_of(quote: Quote) -> Text { "{quote.bill()}\n{quote.label.text()}" }
 
-// Returns the exit code.
-fn print(text: Str, is_sold: Bool = false) -> u8 {
-  io.write_stdout(text) catch e {
-    if is_sold {
-      tell("the sale was recorded, but output was lost: {e}")
-      return 3
-    }
-
-    return io.report(3, "seedmix: output was lost: {e}")
-  }
-
-  0
+fn print(text: Str) {
+  io.write_stdout(text) catch e { fail Problem.output_lost(e) }
 }
 
 fn main() -> u8 {
-  options = cli.read<Options>("seedmix", prints_help: false) catch e {
-    if e.reason is not :help { return cli.report(e) }
-    return print(e.help.map(line => "{line}\n").join(""))
-  }
-
-  run(options) catch e {
+  run() catch e {
     match e {
-      Refusal(refusal) => io.report(1, "seedmix: {refusal}")
-      InvalidInput(invalid) => io.report(2, "seedmix: {invalid.message}")
+      Refusal(refusal) => report(:refused(refusal))
+      Problem(problem) => report(problem)
     }
   }
 }
