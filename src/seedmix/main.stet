@@ -6,10 +6,9 @@ import io
 import json
 import seedmix { Catalog, Quote, Refusal, Request }
 import sockets
-import system
 import tasks
 import time { Date }
-import zone { Zone }
+import ./calendars { Calendar }
 import ./inputs { decode_catalog, load_catalog, load_request }
 import ./problems { Problem, report, report_interrupted_sale }
 
@@ -25,82 +24,23 @@ Options is cli.Cli {
   catalog as "CATALOG", request as "REQUEST", date as "--date DATE", sell as "--sell"
 }
 
-// Where the day comes from. A sale may wait past midnight, so it keeps this and not a date.
-type Calendar = fixed(Date) | local(Zone)
-
-fn Calendar.new(date: Date?) -> Calendar {
-  if date is some(day) { return :fixed(day) }
-  :local(zone.local(system.time_zone()) catch e { fail Problem.invalid_input("{e}") })
-}
-
-fn Calendar.today(self) -> Date {
-  match self {
-    :fixed(day) => day
-    :local(here) => here.to_local(Clock.now()).date
-  }
-}
-
 // `catalog` is what `file` held when the command started.
 data Order { calendar: Calendar, file: cli.File, catalog: Catalog, request: Request }
 
 fn Order.quote(self) -> Quote { seedmix.quote(@catalog, @request, @calendar.today()) }
 
-// Other sales wait from when this reads the catalog until it's saved.
-fn record_sale(order: Order) -> Quote {
-  file = order.file
-  var before: List<u8>? = none, sold: Quote? = none
-  io.update(file.path(), contents => {
-    current = contents else fail io.error(file.path(), :missing)
-    today = order.calendar.today()
-    sale = seedmix.sell(decode_catalog(file, current), order.request, today)
-    before = copy current
-    sold = sale.quote
-    concat([json.pretty(json.encode(sale.catalog)), "\n"])
-  }) catch io.Error(e) {
-    // A disk can fail after the new file has taken the old one's place. That isn't undone, since
-    // another sale may have followed by then.
-    if before is some(bytes) and not still_holds(file, bytes) { fail Problem.maybe_saved(e) }
+fn Order.refusal(self) -> Refusal? {
+  _ = @quote() catch refusal { return refusal }
+  none
+}
 
-    // A mix that's refused is refused in the same way where nothing can be saved.
-    if before is none and not tasks.is_canceled() { _ = order.quote() }
-    fail Problem.not_saved(e)
+fn main() -> u8 {
+  run() catch e {
+    match e {
+      Refusal(refusal) => report(:refused(refusal))
+      Problem(problem) => report(problem)
+    }
   }
-
-  sold else panic("an update that succeeds has called its closure")
-}
-
-// It's false if the file can't be read. It reads even after a signal.
-fn still_holds(file: cli.File, bytes: [u8]) -> Bool {
-  as_cleanup(() => io.read(file.path()) == bytes) catch _ { false }
-}
-
-// Records the sale and says how that went, and returns the exit code.
-fn sell(order: Order) -> u8 {
-  quote = record_sale(order) catch Problem(problem) {
-    if problem is :invalid_input(_) { fail problem }
-    return report(problem)
-  }
-
-  as_cleanup(() => print_sold(quote))
-}
-
-// Returns the exit code.
-fn print_sold(quote: Quote) -> u8 {
-  io.write_stdout(text_of(quote)) catch e { return report(:saved_but_output_lost(e)) }
-  0
-}
-
-// A signal cancels the sale's waits, but ends the program only once the outcome has been told.
-// There's no time limit on that, or a slow disk could let a sale be saved and not reported.
-fn sell_despite_signals(order: Order) -> u8 {
-  (exit_code, received) = sockets.until_signal([:int, :term, :hup], forever, () => sell(order))
-  if received is some(signal) and signal != :pipe {
-    // Ctrl-C also ends a program that the quote is piped to.
-    if exit_code == 0 { report_interrupted_sale() }
-    Signals.exit_with_signal(signal)
-  }
-
-  exit_code
 }
 
 // Returns the exit code.
@@ -118,14 +58,9 @@ fn run() -> u8 {
     request: load_request(options.request),
   }
 
-  if not options.sell {
-    print(text_of(order.quote()))
-    return 0
-  }
-
-  // Only a sale whose day is already known can be refused without waiting for its turn.
-  if order.calendar is :fixed(_) { _ = order.quote() }
-  sell_despite_signals(order)
+  if options.sell { return sell(order) }
+  print(text_of(order.quote()))
+  0
 }
 
 fn text_of(quote: Quote) -> Text { "{quote.bill()}\n{quote.label.text()}" }
@@ -134,11 +69,76 @@ fn print(text: Str) {
   io.write_stdout(text) catch e { fail Problem.output_lost(e) }
 }
 
-fn main() -> u8 {
-  run() catch e {
-    match e {
-      Refusal(refusal) => report(:refused(refusal))
-      Problem(problem) => report(problem)
+// Decides what becomes of a sale, and returns the exit code.
+fn sell(order: Order) -> u8 {
+  // Only a sale whose day is already known can be refused without waiting for its turn.
+  if order.calendar is :fixed(_) and order.refusal() is some(refusal) { fail refusal }
+
+  despite_signals(() => match take_turn(order) {
+    :saved(quote) => as_cleanup(() => print_sold(quote))
+    :refused(refusal) => fail refusal
+    :no_turn(e) => {
+      // A mix that's refused is refused in the same way where nothing can be saved.
+      if not tasks.is_canceled() and order.refusal() is some(refusal) { fail refusal }
+      report(:not_saved(e))
+    }
+
+    // A disk can fail after the new file has taken the old one's place. That isn't undone, since
+    // another sale may have followed by then.
+    :save_failed(e, before) =>
+      report(if still_holds(order.file, before) { :not_saved(e) } else { :maybe_saved(e) })
+  })
+}
+
+// A signal cancels the sale's waits, but ends the program only once the outcome has been told.
+// There's no time limit on that, or a slow disk could let a sale be saved and not reported.
+fn despite_signals<E>(sale: fn() -> u8 fails E) -> u8 {
+  (exit_code, received) = sockets.until_signal([:int, :term, :hup], forever, sale)
+  if received is some(signal) and signal != :pipe {
+    // Ctrl-C also ends a program that the quote is piped to.
+    if exit_code == 0 { report_interrupted_sale() }
+    Signals.exit_with_signal(signal)
+  }
+
+  exit_code
+}
+
+// How far a sale got. `before` is what the catalog's file held when the sale was made.
+type Turn =
+  | saved(Quote)
+  | refused(Refusal)
+  | no_turn(io.Error)
+  | save_failed(error: io.Error, before: List<u8>)
+
+// Other sales wait from when this reads the catalog until it's saved.
+fn take_turn(order: Order) -> Turn {
+  // The closure can only return the new file, so it leaves the quote and the old file here.
+  var made: (Quote, List<u8>)? = none
+  io.update(order.file.path(), contents => {
+    before = contents else fail io.error(order.file.path(), :missing)
+    today = order.calendar.today()
+    sale = seedmix.sell(decode_catalog(order.file, before), order.request, today)
+    made = (sale.quote, copy before)
+    concat([json.pretty(json.encode(sale.catalog)), "\n"])
+  }) catch failure {
+    return match failure {
+      io.Error(e) => if made is some((_, before)) { :save_failed(e, before) } else { :no_turn(e) }
+      Refusal(refusal) => :refused(refusal)
+      Problem(problem) => fail problem
     }
   }
+
+  (quote, _) = take made else panic("an update that succeeds has called its closure")
+  :saved(quote)
+}
+
+// It's false if the file can't be read. It reads even after a signal.
+fn still_holds(file: cli.File, bytes: [u8]) -> Bool {
+  as_cleanup(() => io.read(file.path()) == bytes) catch _ { false }
+}
+
+// Returns the exit code.
+fn print_sold(quote: Quote) -> u8 {
+  io.write_stdout(text_of(quote)) catch e { return report(:saved_but_output_lost(e)) }
+  0
 }
