@@ -3,6 +3,7 @@ import json { Json }
 import time { Date }
 import ./catalog { Analysis, Catalog, Lot, Species }
 import ./prices { PriceList, QuantityBreak }
+import ./quotes { Quote }
 import ./request { Request }
 import ./units { Area, Portion, Price, Stock, Weight }
 
@@ -72,6 +73,13 @@ pub fn example_catalog(stocks: [(Str, Str)] = []) -> Catalog {
 }
 
 pub fn example_request() -> Request { json.decode_strict<Request>(request_json) }
+
+// Returns the lot, the weight and the cost of each row.
+pub fn rows_of(priced: Quote) -> List<Text> {
+  priced.lines
+    .flat_map(line => line.offers)
+    .map(offer => "{offer.lot.id} {offer.weight} {offer.cost}")
+}
 
 // Returns why the text isn't a T.
 pub fn json_error<T: Json + Owned>(text: Str) -> Text {
