@@ -51,9 +51,7 @@ test "without top_up, a weight isn't raised to a break, even where the bag would
 test "a bag of one species pays the fee too" { expect quote_from([lot_of("a", 10)]).price == 25 }
 
 test "a purity of 0.85 means 0.85%" {
-  var lot = lot_of("A", 100)
-  lot.analysis.purity = 0.85
-  priced = quote(rye_catalog([lot]), rye_request(100), samples.today)
+  priced = quote(rye_catalog([lot_of("A", 100, purity: 0.85)]), rye_request(100), samples.today)
   expect rows_of(priced) == ["A 11770.000 1177.00"]
   expect priced.price == 1177
 }

@@ -1,14 +1,16 @@
 // Reads the printed bill and label of drawn mixes, as a customer would.
+import ./draws { MixSize, count_stock, draw_order }
 import ./model { clerk_fills }
-import ./orders { MixSize, Order, draw_order, in_days }
+import ./orders { Order, in_days }
 import ../seedmix { Quote }
 import ./samples { today }
 
-// A few drawn orders weigh more than 64 bits hold, and have no bill. model.tests covers those.
+// A few drawn orders weigh more than 64 bits hold, and have no bill. against_model.tests covers
+// those.
 fn draw_printable_order(size: MixSize, has_stock: Bool, top_up: Bool) -> Order {
   loop {
     var order = Order { ..draw_order(size), top_up }
-    if has_stock { order.count_stock() }
+    if has_stock { count_stock(edit order) }
     _ = clerk_fills(order) catch :too_large { continue }
     return order
   }

@@ -11,16 +11,17 @@ pub fn date(text: Str) -> Date { Date.read(text) else panic("that's a date") }
 
 pub const today = Date { year: 2027, month: 1, day: 7 }
 
-// A lot of pure seed, whose test is current unless the dates say otherwise.
+// A lot whose test is current unless the dates say otherwise.
 pub fn lot_of(
   id: Str,
   per_kg: Price,
   germination: Portion = 100,
   tested_on: Str = "2026-10-01",
   valid_through: Str = "2027-06-30",
+  purity: Portion = 100,
 ) -> Lot {
   analysis = Analysis {
-    purity: 100,
+    purity,
     germination,
     tested_on: date(tested_on),
     valid_through: date(valid_through),

@@ -1,7 +1,7 @@
 // Quotes from the command. Its sales are in selling.tests and turns.tests.
 import server/scenarios { CommandResult, run_command, start_command, write_file }
 import ./commands { example_quote, failure, quote_command, request_with, with_tool }
-import ../orders { MixSize, draw_order }
+import ../draws { MixSize, draw_order }
 import ../samples { catalog_json, example_with, request_json }
 
 test "the example prints its bill and its label" with scenarios {

@@ -4,7 +4,7 @@ import server/scenarios { run_command, write_file }
 import ./commands {
   failure, is_saved, quote_command, rye_lots, saved_catalog, sell_command, with_rye, with_tool,
 }
-import ../orders { MixSize, draw_order }
+import ../draws { MixSize, draw_order }
 import ../samples { catalog_json, lot_of, species_of }
 
 test "a lot that's listed again in another case, or with another hyphen, is refused by name"
