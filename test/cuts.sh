@@ -1,33 +1,27 @@
 #!/bin/sh
 # Tops up a species that has very many rows to cut, and one whose row is cut among very many breaks.
 set -eu
+. "$(dirname "$0")/inputs.sh"
 
 scratch=$(mktemp -d)
 trap 'rm -rf "$scratch"' EXIT
 cd "$scratch"
 
-echo '{"square_meters": 2500, "seeds_per_square_meter": 400, "mix": {"Rye": 100}, "top_up": true}' > request
+request_json 2500 400 Rye true > request
 
 # Tops up 10 kg of rye, and expects $6 rows and the line $7. Half comes from $1 lots of $2 grams at
 # 1,000.00, with $3 breaks that lower nothing. The last lot has $4 grams at 2,000.00, or $5 for all
 # of them, and is raised to that.
 expect_cuts() {
-  awk -v lots="$1" -v grams="$2" -v breaks="$3" -v last="$4" -v rate="$5" 'BEGIN {
-    test = "\"analysis\": {\"purity\": 100, \"germination\": 100,"
-    test = test "\"tested_on\": \"2027-01-01\", \"valid_through\": \"2027-06-30\"}"
-    printf "{\"blending_fee\": 5, \"species\": {\"Rye\": {\"seeds_per_gram\": 100,"
-    printf "\"increment_grams\": 1, \"lots\": ["
+  catalog_json 5 '
+    species("Rye", 1)
     for (l = 1; l <= lots; l++) {
-      printf "{\"id\": \"L%d\", \"stock_grams\": %d, %s,", l, grams, test
-      printf "\"price\": {\"per_kg\": 1000, \"breaks\": ["
-      for (b = 1; b <= breaks; b++) {
-        printf "%s{\"from_grams\": %.2f, \"per_kg\": 1000}\n", (b > 1 ? "," : ""), b / 100
-      }
-      print "]}},"
+      lot("L" l, 1000, grams)
+      for (b = 1; b <= breaks; b++) quantity_break(b / 100, 1000)
     }
-    printf "{\"id\": \"Last\", \"stock_grams\": %d, %s, \"price\": {\"per_kg\": 2000,", last, test
-    printf "\"breaks\": [{\"from_grams\": %d, \"per_kg\": %d}]}}]}}}\n", last, rate
-  }' > catalog
+    lot("Last", 2000, last)
+    quantity_break(last, rate)
+  ' -v lots="$1" -v grams="$2" -v breaks="$3" -v last="$4" -v rate="$5" > catalog
 
   timeout 30 "$PROGRAM" catalog request --date 2027-01-07 > out
   [ "$(grep -Ec '^Rye +L' out)" = "$6" ]
