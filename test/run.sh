@@ -45,10 +45,7 @@ if [ -e /dev/full ]; then
 fi
 
 # Sales, from 1,000 g of LB-25, 600 g of LB-26 and 200 g of BM-26.
-restock() {
-  sed -e 's/"LB-25",/& "stock_grams": 1000,/' -e 's/"LB-26",/& "stock_grams": 600,/' \
-    -e 's/"BM-26",/& "stock_grams": 200,/' "$example/catalog.json" > catalog
-}
+restock() { cp "$example/stocked_catalog.json" catalog; }
 
 sell() { "$PROGRAM" --sell --date 2027-01-07 "$1" "$example/request.json"; }
 
